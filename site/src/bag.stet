@@ -12,7 +12,7 @@ pub const steady_margin = 400
 
 // Even a slack arm keeps this much pressure, which is enough for every reed to sound.
 pub const least_pressure = 6_400
-const most_pressure = 14_000
+pub const most_pressure = 14_000
 
 const first_blow_ticks = 200
 const blow_ticks = 90

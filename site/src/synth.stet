@@ -1,0 +1,122 @@
+// Makes the pipe's sound, sample by sample. The chanter is a single oscillator, so it can only ever
+// be at one pitch. This runs on the browser's audio thread, and knows nothing about the page.
+import math { tau }
+import ./bag { Pressure }
+import ./chanter { Chanter }
+import ./notes { Note, Press }
+import ./reed { Resonance, Wave }
+import ./tuning
+
+// What the page can tell the synthesizer.
+pub type Cue = play(Press) | rest_on(Note) | pressure(Pressure) | volume(percent: Int)
+
+const chanter_bore: List<Resonance> = [
+  Resonance { hertz: 1500.0, width: 450.0, gain: 1.3 },
+  Resonance { hertz: 3000.0, width: 700.0, gain: 2.0 },
+]
+
+const drone_bore: List<Resonance> = [Resonance { hertz: 1100.0, width: 600.0, gain: 1.0 }]
+
+// A bass and two tenors. The tenors are a hair apart, as real ones are, which makes them shimmer.
+const drone_hertz = [120.0, 239.9, 240.15]
+const drone_level = 0.15
+const chanter_level = 0.5
+
+// The page reports the pressure once a frame, and the reeds glide to each report in about this
+// long.
+const glide_seconds = 0.02
+const shudder_hertz = 7.0
+
+data Drone { wave: Wave, hertz: F64, phase: F64 = 0.0 }
+
+pub type Synth {
+  sample_rate: F64,
+  chanter: Chanter,
+  // One for each note.
+  waves: List<Wave>,
+  // The note of the cycle that's being played. It changes between cycles, where that won't click.
+  voiced: Note,
+  phase: F64 = 0.0,
+  drones: List<Drone>,
+  pressure: Pressure = 0,
+  gliding_pressure: F64 = 0.0,
+  shudder_phase: F64 = 0.0,
+  volume: F64 = 1.0,
+  gain: F64 = 0.0,
+}
+
+pub fn Synth.new(sample_rate: F64, note: Note) -> Synth {
+  Synth {
+    sample_rate,
+    chanter: Chanter(note),
+    waves: Note.all.map(it => Wave(F64(it.hertz), chanter_bore, sample_rate)),
+    voiced: note,
+    drones: drone_hertz.map(hertz => Drone { wave: Wave(hertz, drone_bore, sample_rate), hertz }),
+  }
+}
+
+pub fn Synth.follow(edit self, cues: [Cue]) {
+  for cue in cues {
+    match cue {
+      :play(press) => @chanter.play(press)
+      :rest_on(note) => @chanter.rest_on(note)
+      :pressure(pressure) => @pressure = pressure
+
+      // Squaring suits the ear, which hears loudness by ratios.
+      :volume(percent) => @volume = (F64(percent) / 100.0).powi(2)
+    }
+  }
+}
+
+pub fn Synth.fill(edit self, edit block: [F32]) {
+  seconds = F64(block.size) / @sample_rate
+  @chanter.advance(u32((seconds * 1e6).to_int_clamped(0, 1_000_000)))
+  pressure = @glide(seconds)
+  shudder = @shudder(seconds) * tuning.collapse(pressure)
+  chanter_step = tuning.ratio(tuning.chanter_cents(pressure) + shudder) / @sample_rate
+  drone_step = tuning.ratio(tuning.drone_cents(pressure) - shudder) / @sample_rate
+  gain = @volume * tuning.loudness(pressure)
+  gain_step = (gain - @gain) / F64(block.size)
+
+  for edit sample in block {
+    @gain += gain_step
+    sample = F32(@gain * (@next_of_chanter(chanter_step) + @next_of_drones(drone_step)))
+  }
+
+  @gain = gain
+}
+
+fn Synth.glide(edit self, seconds: F64) -> Pressure {
+  @gliding_pressure += (F64(@pressure) - @gliding_pressure) * min(seconds / glide_seconds, 1.0)
+  @gliding_pressure.round().to_int_clamped(0, bag.most_pressure)
+}
+
+// The wobble in a groan, in cents.
+fn Synth.shudder(edit self, seconds: F64) -> F64 {
+  @shudder_phase = (@shudder_phase + shudder_hertz * seconds).floor_mod(1.0)
+  60.0 * (tau * @shudder_phase).sin()
+}
+
+// `step` is how far through its cycle a wave of 1 Hz would move in one sample.
+fn Synth.next_of_chanter(edit self, step: F64) -> F64 {
+  @phase += F64(@voiced.hertz) * step
+  if @phase >= 1.0 {
+    @phase -= 1.0
+    @voiced = @chanter.note
+  }
+
+  // A chanter is boldest at the bottom of its scale, and thin at the top.
+  level = chanter_level * (1.0 - 0.035 * F64(Int(@voiced)))
+  level * @waves[Int(@voiced)].at(@phase)
+}
+
+fn Synth.next_of_drones(edit self, step: F64) -> F64 {
+  var sum = 0.0
+  for edit drone in @drones {
+    drone.phase += drone.hertz * step
+    if drone.phase >= 1.0 { drone.phase -= 1.0 }
+    sum += drone.wave.at(drone.phase)
+  }
+
+  drone_level * sum
+}
