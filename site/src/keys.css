@@ -1,0 +1,51 @@
+.keys {
+  display: grid;
+  grid-template-columns: repeat(9, minmax(0, 1fr));
+  gap: clamp(3px, 0.6vw, 8px);
+}
+
+.key {
+  display: flex;
+  flex-direction: column;
+  align-items: center;
+  justify-content: space-between;
+  gap: 6px;
+  min-height: 6rem;
+  padding: 10px 0 8px;
+  border: 1px solid #0006;
+  border-radius: 8px 8px 14px 14px;
+  background: linear-gradient(#fbf4e2, #e6d8b8);
+  box-shadow: 0 4px 0 #9d8c66;
+  color: var(--ink);
+  touch-action: none;
+  user-select: none;
+}
+
+.key.held {
+  translate: 0 3px;
+  background: linear-gradient(#ffdf94, var(--gold));
+  box-shadow: 0 1px 0 #9d8c66;
+}
+
+.key:active { filter: brightness(0.92) }
+
+.name {
+  font: 700 1.1rem/1.1 var(--font-heading);
+  text-align: center;
+}
+
+.key kbd {
+  border-color: #0003;
+  background: #fff7;
+  color: var(--ink);
+}
+
+.accents {
+  display: flex;
+  align-items: center;
+  gap: 10px;
+}
+
+@media (max-width: 640px) {
+  .name { min-height: 2.2em; font-size: 0.85rem }
+}

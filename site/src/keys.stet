@@ -1,0 +1,50 @@
+// The nine melody keys, and the accent that they're played with.
+import ./notes { Accent, Note }
+import ./player
+
+// These are physical keys, so they're in a row whatever the keyboard's layout.
+const home_row: List<Text> = [
+  "KeyA", "KeyS", "KeyD", "KeyF", "KeyG", "KeyH", "KeyJ", "KeyK", "KeyL",
+]
+
+pub fn number_of(note: Note) -> Int { Int(note) + 1 }
+
+pub fn note_for(code: Str) -> Note? {
+  Note.all.first_where(note => code == "Digit{number_of(note)}" or code == home_row[Int(note)])
+}
+
+pub view Keys() {
+  <div class="keys" role="group" aria-label="Melody keys">
+    for note in Note.all {
+      <Key note={note}/>
+    }
+  </div>
+}
+
+// A note starts as the key goes down. A click with no pointer behind it comes from the keyboard.
+view Key(note: Note) {
+  <button
+    class="key plain"
+    class.held={note == player.written.last_note()}
+    aria-label={note.label}
+    on.pointerdown={if event.button == 0 { player.press(note, event.shift) }}
+    on.click={if event.click_count == 0 { player.press(note, event.shift) }}
+  >
+    <span class="name">{note.label}</span>
+    <kbd>"{number_of(note)}"</kbd>
+  </button>
+}
+
+pub view Accents() {
+  <div class="accents">
+    <span id="accent-label">"Accent"</span>
+    <div class="segmented" role="group" aria-labelledby="accent-label">
+      for accent in Accent.all {
+        <button aria-pressed={accent == player.accent} on.click={player.choose_accent(accent)}>
+          {accent.label}
+        </button>
+      }
+    </div>
+    <small class="muted keyboard-only">"Hold " <kbd>"Shift"</kbd> " for a heavy one"</small>
+  </div>
+}

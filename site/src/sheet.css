@@ -1,0 +1,27 @@
+.sheet { display: grid; gap: 6px; min-width: 0 }
+
+header { display: flex; flex-wrap: wrap; align-items: center; gap: 4px 8px }
+.tally { flex: 1 1 14rem; color: var(--muted-foreground); font-size: 0.875rem }
+
+.paper {
+  display: flex;
+  min-width: 0;
+  padding: 2px 12px 4px;
+  border-radius: var(--radius);
+  background: var(--paper);
+  color: var(--ink);
+  color-scheme: light;
+}
+
+/* A reversed row starts scrolled to its end, and stays there as it grows. */
+.scroller {
+  display: flex;
+  flex: 1;
+  flex-direction: row-reverse;
+  overflow: auto hidden;
+  overflow-anchor: none;
+  scrollbar-width: thin;
+}
+
+.music { display: flex; flex: 1 0 auto }
+.entry { flex: none }

@@ -1,0 +1,51 @@
+// The transcript, as one long staff.
+import ./player
+import ./staff
+import ./transcript { Entry }
+
+pub view Sheet() {
+  var shows_ornaments = true
+  live entries = player.written.entries
+
+  <section class="sheet" aria-label="Transcript">
+    <header>
+      <h2>"Transcript"</h2>
+      <p class="tally">{tally(@entries.size, player.written.grace_count(), @shows_ornaments)}</p>
+      <button class="small" on.click={@shows_ornaments = not @shows_ornaments}>
+        if @shows_ornaments { "Remove ornaments" } else { "Restore ornaments" }
+      </button>
+      <button class="small" disabled={@entries.is_empty()} on.click={player.clear()}>
+        "Clear"
+      </button>
+    </header>
+    <div class="paper">
+      <staff.Clef/>
+      <div class="scroller" id="staff">
+        <div class="music">
+          for i, entry in @entries key i {
+            <span class="entry" role="img" aria-label={describe(entry, @shows_ornaments)}>
+              <staff.Written entry={entry} shows_ornament={@shows_ornaments}/>
+            </span>
+          }
+          <staff.Blank/>
+        </div>
+      </div>
+    </div>
+  </section>
+}
+
+fn tally(pressed: Int, graces: Int, shows_ornaments: Bool) -> Text {
+  if pressed == 0 {
+    return "Your notes will be black, and the page's grace notes red."
+  }
+
+  count = pressed.with_noun("note", "notes")
+  if not shows_ornaments { return "{count}, exactly as pressed" }
+  "{count} pressed, {graces.with_noun("grace note", "grace notes")} added"
+}
+
+fn describe(entry: Entry, shows_ornament: Bool) -> Text {
+  note = entry.press.note.label
+  if not shows_ornament or entry.ornament.graces.is_empty() { return note }
+  "{entry.ornament.kind.label} to {note}"
+}
