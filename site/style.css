@@ -2,9 +2,7 @@
 
 @palette { color: #e9b44c; gray: cool }
 
-/* It's always dusk in the glen, whatever the device prefers. */
 :root {
-  color-scheme: dark;
   --font-heading: "Iowan Old Style", "Palatino Linotype", Palatino, Georgia, "Liberation Serif", serif;
   --radius: 10px;
 
@@ -14,6 +12,7 @@
   --paper: #f7efdb;
   --ink: #241c14;
   --gold: #f0bb52;
+  --green: #7fdca4;
   --red: #b82f27;
 }
 

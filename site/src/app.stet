@@ -2,23 +2,43 @@
 import ./keys
 import ./player
 import ./sheet
+import ./stage
+import ./wind
+
+const squeeze_a_key = 5
 
 fn handle_key(event: KeyEvent) {
   if event.ctrl or event.meta or event.alt { return }
-  note = keys.note_for(event.code) else return
-  event.prevent_default()
+  match event.code {
+    "Space" => if not event.repeat { wind.breathe() }
+    "Escape" => wind.let_out()
+    "ArrowLeft" => wind.set_squeeze(wind.squeeze - squeeze_a_key)
+    "ArrowRight" => wind.set_squeeze(wind.squeeze + squeeze_a_key)
+    else => {
+      note = keys.note_for(event.code) else return
 
-  // A key that's held down is one long note.
-  if not event.repeat { player.press(note, event.shift) }
+      // A key that's held down is one long note.
+      if not event.repeat { player.press(note, event.shift) }
+    }
+  }
+
+  event.prevent_default()
 }
 
+// Space is always a breath, so it mustn't also press whichever button was clicked last. Some
+// browsers do that as the key comes up.
 view Page() {
-  <main on.keydown={handle_key(event)}>
+  <main
+    class="dark"
+    on.keydown={handle_key(event)}
+    on.keyup={if event.code == "Space" { event.prevent_default() }}
+  >
     <header class="masthead">
       <h1>"Bagpipes Never Rest"</h1>
       <p>"A pipe can't pause between notes, so it flicks a tiny one in between."</p>
     </header>
     <div class="instrument">
+      <stage.Stage/>
       <keys.Keys/>
       <keys.Accents/>
       <sheet.Sheet/>

@@ -1,10 +1,10 @@
-import test_tabs { css, open_tab }
-import ./helpers { entry, letters, play }
+import test_tabs { css }
+import ./helpers { entry, letters, play, struck_in }
 
 with test_tabs
 
 test "the number keys, the home row and the keys on the screen all play" {
-  tab = open_tab("/")
+  tab = struck_in()
   play(tab, "123456789")
   for key in "asdfghjkl".chars { tab.press("{key}") }
   tab.click("D")
@@ -14,7 +14,7 @@ test "the number keys, the home row and the keys on the screen all play" {
 }
 
 test "a held key is one note, and the browser's shortcuts aren't notes" {
-  tab = open_tab("/")
+  tab = struck_in()
   tab.key_down("3")
   tab.key_repeat("3")
   tab.key_up("3")
@@ -24,7 +24,7 @@ test "a held key is one note, and the browser's shortcuts aren't notes" {
 }
 
 test "the ornament follows the chosen accent, and Shift makes it heavy" {
-  tab = open_tab("/")
+  tab = struck_in()
   play(tab, "3")
   tab.click("Light")
   play(tab, "44")
@@ -37,7 +37,7 @@ test "the ornament follows the chosen accent, and Shift makes it heavy" {
 }
 
 test "notes are drawn on their own lines and spaces" {
-  tab = open_tab("/")
+  tab = struck_in()
   tab.click("Heavy")
   play(tab, "4")
 
@@ -48,7 +48,7 @@ test "notes are drawn on their own lines and spaces" {
 }
 
 test "removing the ornaments leaves what was pressed, and they can be put back" {
-  tab = open_tab("/")
+  tab = struck_in()
   tab.click("Heavy")
   play(tab, "2266")
   expect tab.count(css(".graces")) == 4
@@ -60,7 +60,7 @@ test "removing the ornaments leaves what was pressed, and they can be put back" 
 }
 
 test "a repeat is still ornamented across a cleared transcript" {
-  tab = open_tab("/")
+  tab = struck_in()
   expect tab.is_disabled("Clear")
   tab.click("Light")
   play(tab, "4")

@@ -1,4 +1,21 @@
-import test_tabs { BrowserTab, css }
+import test_tabs { BrowserTab, css, open_tab, wait }
+
+// Opens the page, and takes the first breath.
+pub fn struck_in() -> BrowserTab {
+  tab = open_tab("/")
+  tab.press("space")
+  wait(2500ms)
+  tab
+}
+
+pub fn advice(tab: BrowserTab) -> Text { tab.texts(css(".advice")).join("") }
+
+pub fn reading(tab: BrowserTab) -> Text { tab.texts(css(".reading")).join("") }
+
+pub fn number_in(tab: BrowserTab, selector: Str, attribute: Str) -> F64 {
+  (tab.attribute(css(selector), attribute) else "").to_float()
+    else panic("{attribute} isn't a number")
+}
 
 // Presses the number keys in turn, as in "225".
 pub fn play(tab: BrowserTab, numbers: Str) {

@@ -10,7 +10,6 @@ header { display: flex; flex-wrap: wrap; align-items: center; gap: 4px 8px }
   border-radius: var(--radius);
   background: var(--paper);
   color: var(--ink);
-  color-scheme: light;
 }
 
 /* A reversed row starts scrolled to its end, and stays there as it grows. */
@@ -20,8 +19,12 @@ header { display: flex; flex-wrap: wrap; align-items: center; gap: 4px 8px }
   flex-direction: row-reverse;
   overflow: auto hidden;
   overflow-anchor: none;
+  scrollbar-color: #a99a78 transparent;
   scrollbar-width: thin;
 }
 
 .music { display: flex; flex: 1 0 auto }
 .entry { flex: none }
+
+/* These were fingered while the bag was empty. */
+.unheard :global(g) { opacity: 0.4 }

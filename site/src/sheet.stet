@@ -23,7 +23,12 @@ pub view Sheet() {
       <div class="scroller" id="staff">
         <div class="music">
           for i, entry in @entries key i {
-            <span class="entry" role="img" aria-label={describe(entry, @shows_ornaments)}>
+            <span
+              class="entry"
+              class.unheard={not entry.is_heard}
+              role="img"
+              aria-label={describe(entry, @shows_ornaments)}
+            >
               <staff.Written entry={entry} shows_ornament={@shows_ornaments}/>
             </span>
           }
@@ -45,7 +50,12 @@ fn tally(pressed: Int, graces: Int, shows_ornaments: Bool) -> Text {
 }
 
 fn describe(entry: Entry, shows_ornament: Bool) -> Text {
-  note = entry.press.note.label
+  note = if entry.is_heard {
+    "{entry.press.note.label}"
+  } else {
+    "{entry.press.note.label}, unheard"
+  }
+
   if not shows_ornament or entry.ornament.graces.is_empty() { return note }
   "{entry.ornament.kind.label} to {note}"
 }

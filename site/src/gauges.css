@@ -1,0 +1,45 @@
+.gauges {
+  display: grid;
+  align-content: space-between;
+  gap: 8px;
+  min-width: 0;
+  padding: 10px 14px 12px;
+  border-radius: var(--radius);
+  background: #0b161cd9;
+}
+
+.tuner { --line: #ff9273; display: grid; gap: 4px }
+.tuner.steady { --line: var(--green) }
+.tuner p { display: flex; justify-content: space-between; gap: 6px; white-space: nowrap }
+.reading { font-variant-numeric: tabular-nums }
+.steady .reading { color: var(--green) }
+
+svg { width: 100%; border-radius: 6px; background: #ffffff0d }
+text { fill: var(--muted-foreground); font-size: 11px }
+.band { fill: var(--green); opacity: 0.22 }
+.drones { stroke: var(--green); stroke-dasharray: 2 4 }
+polyline { fill: none; stroke: var(--line); stroke-width: 2; stroke-linejoin: round; opacity: 0.8 }
+.needle { fill: var(--line); stroke: #0b161c; stroke-width: 2 }
+
+.gauge { display: grid; grid-template-columns: 2rem minmax(0, 1fr); align-items: center; gap: 6px; font-weight: 400 }
+.gauge input { width: 100%; margin: 0; touch-action: none }
+
+.air { height: 12px; overflow: hidden; border-radius: 6px; background: #ffffff1f }
+.air div { height: 100%; background: #8ecbf0 }
+.air.low div { background: #ff9273 }
+
+.buttons { display: flex; gap: 6px }
+.buttons button { flex: 1 1 auto; min-width: 0; padding-inline: 8px }
+.buttons kbd { border-color: currentColor; background: none; color: inherit; opacity: 0.75 }
+.helpers [aria-pressed="true"] { background: var(--green); color: var(--night) }
+
+.wanted { animation: beckon 1.2s ease-out infinite }
+
+@keyframes beckon {
+  from { box-shadow: 0 0 0 0 #f0bb52aa }
+  to { box-shadow: 0 0 0 10px #f0bb5200 }
+}
+
+@media (prefers-reduced-motion: reduce) {
+  .wanted { animation: none }
+}

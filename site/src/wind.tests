@@ -1,0 +1,85 @@
+import test_tabs { BrowserTab, becomes_true, css, open_tab, wait }
+import ./helpers { advice, entry, letters, number_in, play, reading, struck_in }
+
+with test_tabs
+
+fn air(tab: BrowserTab) -> F64 { number_in(tab, ".air", "aria-valuenow") }
+
+test "a neglected bag runs low, groans and falls silent" {
+  tab = struck_in()
+  expect 75.0 < air(tab) < 85.0
+  expect becomes_true(8s, () => advice(tab) == "The bag's running low. Breathe!")
+  expect air(tab) == 40.0
+  expect becomes_true(8s, () => reading(tab) == "Groaning")
+  expect air(tab) == 0.0 and advice(tab) == "The bag's empty. Urrrrgh…"
+  wait(2s)
+  expect reading(tab) == "Silent" and advice(tab) == "Take a breath to fill the bag."
+}
+
+test "a breath tops the bag up by about a third" {
+  tab = struck_in()
+  wait(5s)
+  before = air(tab)
+  tab.click("Breathe")
+  wait(950ms)
+  expect 33.0 < air(tab) - before < 39.0
+}
+
+test "a note with no air behind it is still written down, and the page says why it was silent" {
+  tab = open_tab("/")
+  play(tab, "3")
+  expect entry(tab, 1) == "Grace note to B, unheard" and tab.count(css(".unheard")) == 1
+  expect advice(tab) == "No air, no sound. Take a breath first."
+}
+
+test "the arm bends the pitch, and the tuner and the advice agree about which way" {
+  tab = struck_in()
+  tab.type("Arm", "100")
+  wait(1s)
+
+  // With 71% of its air, the bag is at 12,150 against 10,000, which is 54 cents less the drones' 5.
+  expect reading(tab) is "48 cents sharp" | "49 cents sharp"
+  expect advice(tab) == "That's sharp. Ease off."
+  expect 214.0 < number_in(tab, ".needle", "cx") < 220.0
+
+  tab.type("Arm", "0")
+  wait(1s)
+  expect reading(tab).ends_with("cents flat") and advice(tab) == "That's flat. Squeeze harder."
+  expect number_in(tab, ".needle", "cx") < 60.0
+
+  for _ in 0..10 { tab.press("right") }
+  wait(500ms)
+  expect tab.value("Arm") == "50" and reading(tab) == "In tune"
+}
+
+test "Space is a breath even when a button has the focus" {
+  tab = open_tab("/")
+  tab.click("D")
+  tab.press_in("Clear", "space")
+  wait(1s)
+  expect letters(tab) == "D" and air(tab) > 30.0
+}
+
+test "the helpers keep the pipe in tune, until the player stops it" {
+  tab = struck_in()
+  tab.set_frame_rate(15)
+  tab.click("Auto breath")
+  tab.click("Auto arm")
+  for _ in 0..15 {
+    wait(1s)
+    expect reading(tab) == "In tune"
+  }
+
+  tab.press("escape")
+  expect reading(tab) == "Groaning" and tab.is_disabled("Stop")
+  wait(4s)
+  expect reading(tab) == "Silent"
+}
+
+test "moving the arm takes it back from the helper" {
+  tab = struck_in()
+  tab.click("Auto arm")
+  expect tab.attribute("Auto arm", "aria-pressed") == "true"
+  tab.press("left")
+  expect tab.attribute("Auto arm", "aria-pressed") == "false"
+}
