@@ -34,6 +34,9 @@ h2 { color: var(--paper); font: 700 1.15rem/1.3 var(--font-heading) }
 .masthead { display: flex; flex-wrap: wrap; align-items: baseline; gap: 0 16px }
 .masthead p { flex: 1 1 16rem; color: var(--muted-foreground) }
 
+.volume { display: flex; align-items: center; align-self: center; gap: 8px }
+.volume input { width: 7rem; margin: 0 }
+
 .instrument { display: grid; align-content: start; gap: 12px; min-width: 0 }
 
 @media (max-width: 640px) {

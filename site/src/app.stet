@@ -2,15 +2,19 @@
 import ./keys
 import ./player
 import ./sheet
+import ./speaker { Speaker, WebAudio }
 import ./stage
+import ./volume
 import ./wind
+
+with Speaker = WebAudio {}
 
 const squeeze_a_key = 5
 
 fn handle_key(event: KeyEvent) {
   if event.ctrl or event.meta or event.alt { return }
   match event.code {
-    "Space" => if not event.repeat { wind.breathe() }
+    "Space" => if not event.repeat { player.breathe() }
     "Escape" => wind.let_out()
     "ArrowLeft" => wind.set_squeeze(wind.squeeze - squeeze_a_key)
     "ArrowRight" => wind.set_squeeze(wind.squeeze + squeeze_a_key)
@@ -36,7 +40,13 @@ view Page() {
     <header class="masthead">
       <h1>"Bagpipes Never Rest"</h1>
       <p>"A pipe can't pause between notes, so it flicks a tiny one in between."</p>
+      <volume.Volume/>
     </header>
+    if speaker.is_unavailable {
+      <p class="alert warning" role="alert">
+        "This browser won't make the sound here. It needs Web Audio, and an https address."
+      </p>
+    }
     <div class="instrument">
       <stage.Stage/>
       <keys.Keys/>

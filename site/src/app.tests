@@ -1,7 +1,8 @@
 import test_tabs { css }
-import ./helpers { entry, letters, play, struck_in }
+import ./helpers { FakeSpeaker, entry, letters, play, struck_in }
+import ./speaker { Speaker }
 
-with test_tabs
+with test_tabs, Speaker = FakeSpeaker {}
 
 test "the number keys, the home row and the keys on the screen all play" {
   tab = struck_in()

@@ -1,5 +1,6 @@
 // The instruments that show the bag's pressure and air, and the controls beside them.
 import ./bag { Pressure }
+import ./player
 import ./tuning
 import ./wind
 
@@ -47,7 +48,7 @@ pub view Gauges() {
         class="primary"
         class.wanted={wind.pipe.is_low() or wind.pipe.phase == :silent}
         aria-label="Breathe"
-        on.click={wind.breathe()}
+        on.click={player.breathe()}
       >
         "Breathe" <kbd class="keyboard-only">"Space"</kbd>
       </button>

@@ -1,4 +1,17 @@
 import test_tabs { BrowserTab, css, open_tab, wait }
+import ./speaker { Speaker }
+import ./synth { Cue }
+
+pub data FakeSpeaker { is_awake: Bool = false, cues: List<Cue> = [] }
+
+// Like the real one, it misses whatever is sent before it's woken.
+pub FakeSpeaker is Speaker {
+  fn wake(edit self) { @is_awake = true }
+
+  fn send(edit self, cue: Cue) {
+    if @is_awake { @cues.push(cue) }
+  }
+}
 
 // Opens the page, and takes the first breath.
 pub fn struck_in() -> BrowserTab {

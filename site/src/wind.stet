@@ -1,5 +1,6 @@
 // The bag as time passes, with the player's breaths and arm, and the help that they've asked for.
 import ./bag { Bag, Pressure, Squeeze }
+import ./speaker { Speaker }
 
 // The trace has the last four seconds of pressure.
 pub const trace_size = 100
@@ -42,6 +43,19 @@ task keep_time {
       done_until += F64(bag.tick_ms)
       tick()
     }
+
+    Speaker.send(:pressure(@pipe.pressure))
+  }
+}
+
+// A hidden tab gets no frames, so its bag would never drain, and it would drone for ever.
+task stop_when_hidden {
+  loop {
+    await Window.wait_for(["visibilitychange"])
+    if Window.is_visible() { continue }
+    @pipe = Bag()
+    @trace.clear()
+    Speaker.send(:pressure(0))
   }
 }
 

@@ -1,7 +1,8 @@
 import test_tabs { BrowserTab, becomes_true, css, open_tab, wait }
-import ./helpers { advice, entry, letters, number_in, play, reading, struck_in }
+import ./helpers { FakeSpeaker, advice, entry, letters, number_in, play, reading, struck_in }
+import ./speaker { Speaker }
 
-with test_tabs
+with test_tabs, Speaker = FakeSpeaker {}
 
 fn air(tab: BrowserTab) -> F64 { number_in(tab, ".air", "aria-valuenow") }
 

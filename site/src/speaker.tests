@@ -1,0 +1,55 @@
+import test_tabs { open_tab, role, wait }
+import ./helpers { FakeSpeaker, play, reading, struck_in }
+import ./notes { Press }
+
+fn last_pressure(cues: [Cue]) -> Int? {
+  cues.filter_map(cue => if cue is :pressure(pressure) { Int(pressure) } else { none }).last()
+}
+
+test "each press reaches the synthesizer once" with test_tabs, Speaker = FakeSpeaker {} {
+  tab = struck_in()
+  play(tab, "22")
+  tab.press("shift+l")
+  expect Speaker.cues.filter(cue => cue is :play(_)) == [
+    :play(Press { note: :low_a, accent: :firm }),
+    :play(Press { note: :low_a, accent: :firm }),
+    :play(Press { note: :high_a, accent: :heavy }),
+  ]
+}
+
+test "the sound starts on the note and the volume that were set"
+    with test_tabs, Speaker = FakeSpeaker {} {
+  tab = open_tab("/")
+  play(tab, "3")
+  tab.type("Volume", "25")
+  tab.press("space")
+  expect Speaker.cues[..2] == [:volume(25), :rest_on(:b)]
+  tab.type("Volume", "0")
+  expect Speaker.cues.has(:volume(0))
+}
+
+test "the sound follows the pressure, down to nothing" with test_tabs, Speaker = FakeSpeaker {} {
+  tab = struck_in()
+  expect 10_000 < (last_pressure(Speaker.cues) else 0) < 10_400
+  tab.click("Stop")
+  wait(900ms)
+  expect 5_000 < (last_pressure(Speaker.cues) else 0) < 5_600
+  wait(2s)
+  expect last_pressure(Speaker.cues) == 0
+}
+
+test "hiding the tab silences the pipe" with test_tabs, Speaker = FakeSpeaker {} {
+  tab = struck_in()
+  tab.hide()
+  expect last_pressure(Speaker.cues) == 0
+  tab.show()
+  wait(1s)
+  expect reading(tab) == "Silent"
+}
+
+test "the real synthesizer starts and takes its cues" with test_tabs {
+  tab = struck_in()
+  play(tab, "226")
+  wait(200ms)
+  expect reading(tab) == "In tune" and tab.count(role(:alert)) == 0
+}
