@@ -70,3 +70,9 @@ test "a repeat is still ornamented across a cleared transcript" {
   play(tab, "4")
   expect entry(tab, 1) == "Strike to C"
 }
+
+test "each key shows its fingering" {
+  tab = struck_in()
+  open_holes = List.filled_by(9, i => tab.count(css(".key:nth-child({i + 1}) .open")))
+  expect open_holes == [0, 1, 2, 2, 3, 2, 3, 4, 4]
+}

@@ -9,9 +9,8 @@
   flex-direction: column;
   align-items: center;
   justify-content: space-between;
-  gap: 6px;
-  min-height: 6rem;
-  padding: 10px 0 8px;
+  gap: 5px;
+  padding: 9px 0 7px;
   border: 1px solid #0006;
   border-radius: 8px 8px 14px 14px;
   background: linear-gradient(#fbf4e2, #e6d8b8);
@@ -33,6 +32,9 @@
   font: 700 1.1rem/1.1 var(--font-heading);
   text-align: center;
 }
+
+.chart { width: min(40px, 80%); fill: currentColor; stroke: currentColor; opacity: 0.7 }
+.chart .open { fill: none }
 
 .key kbd {
   border-color: #0003;

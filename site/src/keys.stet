@@ -1,4 +1,5 @@
 // The nine melody keys, and the accent that they're played with.
+import ./fingering { Fingering, Hole }
 import ./notes { Accent, Note }
 import ./player
 
@@ -31,8 +32,23 @@ view Key(note: Note) {
     on.click={if event.click_count == 0 { player.press(note, event.shift) }}
   >
     <span class="name">{note.label}</span>
+    <Chart note={note}/>
     <kbd>"{number_of(note)}"</kbd>
   </button>
+}
+
+// The top hand's four holes, with the bottom hand's below them.
+view Chart(note: Note) {
+  <svg class="chart" viewBox="0 0 48 24" aria-hidden="true">
+    for hole in Hole.all {
+      <circle
+        class.open={Fingering { note }.is_open(hole)}
+        cx={6 + Int(hole) % 4 * 12}
+        cy={6 + Int(hole) / 4 * 12}
+        r="4"
+      />
+    }
+  </svg>
 }
 
 pub view Accents() {
