@@ -13,6 +13,7 @@
   --ink: #241c14;
   --gold: #f0bb52;
   --green: #7fdca4;
+  --skin: #f3c3a1;
   --red: #b82f27;
 }
 
@@ -25,6 +26,7 @@ main {
   margin: 0 auto;
   padding: 12px 20px 16px;
   outline: none;
+  background: none;
 }
 
 h1, h2, p { margin: 0 }
@@ -41,9 +43,11 @@ h2 { color: var(--paper); font: 700 1.15rem/1.3 var(--font-heading) }
 
 @media (max-width: 640px) {
   main { padding: 8px }
-  h1 { font-size: 1.4rem }
+  h1 { flex: 1; font-size: 1.4rem }
+  .masthead p { flex-basis: 100%; order: 1; font-size: 0.8rem }
+  .volume input { width: 5rem }
 }
 
-@media (hover: none) {
+@media (hover: none), (max-width: 640px) {
   .keyboard-only { display: none }
 }

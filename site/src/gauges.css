@@ -1,11 +1,12 @@
 .gauges {
   display: grid;
+  grid-template-columns: minmax(0, 1fr);
   align-content: space-between;
   gap: 8px;
   min-width: 0;
   padding: 10px 14px 12px;
   border-radius: var(--radius);
-  background: #0b161cd9;
+  background: #0b161cee;
 }
 
 .tuner { --line: #ff9273; display: grid; gap: 4px }
@@ -21,7 +22,7 @@ text { fill: var(--muted-foreground); font-size: 11px }
 polyline { fill: none; stroke: var(--line); stroke-width: 2; stroke-linejoin: round; opacity: 0.8 }
 .needle { fill: var(--line); stroke: #0b161c; stroke-width: 2 }
 
-.gauge { display: grid; grid-template-columns: 2rem minmax(0, 1fr); align-items: center; gap: 6px; font-weight: 400 }
+.gauge { display: grid; grid-template-columns: 2rem minmax(0, 1fr); align-items: center; gap: 6px }
 .gauge input { width: 100%; margin: 0; touch-action: none }
 
 .air { height: 12px; overflow: hidden; border-radius: 6px; background: #ffffff1f }
@@ -38,6 +39,10 @@ polyline { fill: none; stroke: var(--line); stroke-width: 2; stroke-linejoin: ro
 @keyframes beckon {
   from { box-shadow: 0 0 0 0 #f0bb52aa }
   to { box-shadow: 0 0 0 10px #f0bb5200 }
+}
+
+@media (max-width: 640px) {
+  .helpers button { padding-inline: 4px; font-size: 0.75rem }
 }
 
 @media (prefers-reduced-motion: reduce) {

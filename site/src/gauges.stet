@@ -6,11 +6,11 @@ import ./wind
 
 const width = 240.0
 const trace_top = 16.0
-const height = 96.0
+const height = 116.0
 
 // Flat is to the left, and sharp to the right, which is also the way that the arm moves.
 fn x_of(pressure: Pressure) -> F64 {
-  (width / 2.0 + 2.0 * tuning.bend(pressure)).clamp(6.0, width - 6.0).round_to(1)
+  (width / 2.0 + 0.045 * F64(pressure - bag.true_pressure)).clamp(6.0, width - 6.0).round_to(1)
 }
 
 fn trace_points(trace: [Pressure]) -> Text {
@@ -22,6 +22,7 @@ fn trace_points(trace: [Pressure]) -> Text {
 
 fn reading(pipe: bag.Bag) -> Text {
   if pipe.phase == :silent { return "Silent" }
+  if pipe.phase == :striking_in { return "Striking in" }
   if pipe.phase == :groaning { return "Groaning" }
   if pipe.is_steady() { return "In tune" }
   cents = tuning.bend(pipe.pressure)
@@ -31,17 +32,17 @@ fn reading(pipe: bag.Bag) -> Text {
 pub view Gauges() {
   <div class="gauges">
     <Tuner/>
-    <label class="gauge">
+    <div class="gauge">
       <span>"Arm"</span>
       <input
         type="range"
-        id="arm"
+        aria-label="Arm"
         min="0"
         max={bag.full_squeeze}
         value={Int(wind.squeeze)}
         on.input={wind.set_squeeze(value)}
       />
-    </label>
+    </div>
     <AirGauge/>
     <div class="buttons">
       <button
@@ -77,11 +78,7 @@ view Tuner() {
 
   <div class="tuner" class.steady={wind.pipe.is_steady()}>
     <p><span>"Pressure"</span><strong class="reading">{reading(wind.pipe)}</strong></p>
-    <svg
-      viewBox="0 0 {width} {height}"
-      role="img"
-      aria-label="The melody's bend against the drones"
-    >
+    <svg viewBox="0 0 {width} {height}" role="img" aria-label="The last four seconds of pressure">
       <rect class="band" x={@band_left} width={@band_right - @band_left} height={height}/>
       <path class="drones" d="M {width / 2.0} 0 V {height}"/>
       <text x="8" y={height - 7.0}>"flat"</text>

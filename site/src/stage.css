@@ -1,7 +1,40 @@
 .stage {
+  position: relative;
   display: grid;
   grid-template-columns: minmax(0, 1fr) 17.5rem;
-  padding: 10px;
+  overflow: hidden;
+  isolation: isolate;
   border-radius: var(--radius);
-  background: var(--panel);
+}
+
+.stage > :global(.gauges) { margin: 10px 10px 10px 0 }
+
+.scene { position: relative; min-height: 20rem; cursor: ew-resize; touch-action: none; user-select: none }
+.scene.dragging { cursor: grabbing }
+.scene svg { position: absolute; inset: 0; width: 100%; height: 100%; overflow: visible }
+
+.advice {
+  position: absolute;
+  top: 14px;
+  right: 14px;
+  max-width: min(12.5rem, 36%);
+  padding: 8px 14px;
+  border-radius: 14px 14px 14px 2px;
+  background: var(--paper);
+  color: var(--ink);
+  font: 700 1.1rem/1.25 var(--font-heading);
+}
+
+.advice.steady { background: #c9f3d9 }
+.advice:is(.breathe, .no_air, .dying) { background: #ffc7b5 }
+
+.how { position: absolute; bottom: 6px; left: 12px; color: var(--gold); font-size: 0.8rem }
+
+@media (max-width: 640px) {
+  .stage { grid-template-columns: minmax(0, 1fr) 11.5rem }
+  .stage > :global(.gauges) { margin: 6px 6px 6px 0; padding: 8px; font-size: 0.8rem }
+  .scene { min-height: 15rem }
+  .scene svg { inset: auto auto 0 -12%; width: 128%; height: 70% }
+  .advice { top: 6px; right: 6px; left: 6px; max-width: none; padding: 6px 8px; font-size: 0.95rem }
+  .how { top: 3.6rem; left: 8px; font-size: 0.7rem }
 }

@@ -8,6 +8,7 @@ fn air(tab: BrowserTab) -> F64 { number_in(tab, ".air", "aria-valuenow") }
 
 test "a neglected bag runs low, groans and falls silent" {
   tab = struck_in()
+  tab.set_frame_rate(12)
   expect 75.0 < air(tab) < 85.0
   expect becomes_true(8s, () => advice(tab) == "The bag's running low. Breathe!")
   expect air(tab) == 40.0

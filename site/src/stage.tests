@@ -1,0 +1,53 @@
+import test_tabs { css, open_tab, wait }
+import ./helpers { FakeSpeaker, letters, struck_in }
+import ./speaker { Speaker }
+
+with test_tabs, Speaker = FakeSpeaker {}
+
+const scene = ".scene"
+
+test "dragging moves the arm from where it was, and it stays when let go" {
+  tab = open_tab("/")
+  width = tab.bounding_box(css(scene)).width
+  tab.point_at(css(scene), 100.0, 200.0)
+  tab.pointer_down()
+  expect tab.value("Arm") == "40"
+  tab.point_at(css(scene), 100.0 + width * 0.15, 200.0)
+  expect tab.value("Arm") == "65"
+  tab.pointer_up()
+  tab.point_at(css(scene), 20.0, 200.0)
+  expect tab.value("Arm") == "65"
+}
+
+test "a drag past the end turns back at once" {
+  tab = open_tab("/")
+  width = tab.bounding_box(css(scene)).width
+  tab.point_at(css(scene), 20.0, 200.0)
+  tab.pointer_down()
+  tab.point_at(css(scene), width * 0.9, 200.0)
+  expect tab.value("Arm") == "100"
+  tab.point_at(css(scene), width * 0.84, 200.0)
+  expect tab.value("Arm") == "90"
+}
+
+test "one finger can squeeze while another plays, and an interruption ends the drag" {
+  tab = open_tab("/")
+  tab.finger_down(css(scene), 300.0, 200.0)
+  tab.finger_down("D", 20.0, 20.0, finger: 2)
+  tab.finger_up(finger: 2)
+  tab.finger_move(css(scene), 1.0, 200.0)
+  expect tab.value("Arm") == "0" and letters(tab) == "D"
+  expect tab.count(css(".dragging")) == 1
+  tab.cancel_touch()
+  expect tab.count(css(".dragging")) == 0
+}
+
+test "the piper's face shows how it's going" {
+  tab = struck_in()
+  expect tab.count(css(".face.content")) == 1 and tab.count(css(".puffed")) == 0
+  tab.press("space")
+  wait(700ms)
+  expect tab.count(css(".face.wincing.puffed")) == 1
+  tab.press("escape")
+  expect tab.count(css(".face.aghast")) == 1
+}
