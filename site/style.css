@@ -21,6 +21,7 @@ html, body { background: var(--night) }
 
 main {
   display: grid;
+  grid-template-columns: minmax(0, 1fr) 20rem;
   gap: 12px 16px;
   max-width: 84rem;
   margin: 0 auto;
@@ -33,13 +34,30 @@ h1, h2, p { margin: 0 }
 h1 { color: var(--paper); font-size: 1.75rem }
 h2 { color: var(--paper); font: 700 1.15rem/1.3 var(--font-heading) }
 
+main > :is(.masthead, .alert) { grid-column: 1 / -1 }
+
 .masthead { display: flex; flex-wrap: wrap; align-items: baseline; gap: 0 16px }
 .masthead p { flex: 1 1 16rem; color: var(--muted-foreground) }
 
 .volume { display: flex; align-items: center; align-self: center; gap: 8px }
 .volume input { width: 7rem; margin: 0 }
 
-.instrument { display: grid; align-content: start; gap: 12px; min-width: 0 }
+.instrument, .lessons { display: grid; grid-template-columns: minmax(0, 1fr); align-content: start; gap: 12px }
+
+.panel {
+  display: grid;
+  align-content: start;
+  gap: 8px;
+  padding: 10px 12px;
+  border: 1px solid var(--edge);
+  border-radius: var(--radius);
+  background: var(--panel);
+}
+
+@media (max-width: 1020px) {
+  main { grid-template-columns: minmax(0, 1fr) }
+  .lessons { grid-template-columns: repeat(auto-fit, minmax(17rem, 1fr)) }
+}
 
 @media (max-width: 640px) {
   main { padding: 8px }

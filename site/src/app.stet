@@ -2,6 +2,7 @@
 import ./keys
 import ./player
 import ./sheet
+import ./slow_motion
 import ./speaker { Speaker, WebAudio }
 import ./stage
 import ./volume
@@ -52,6 +53,9 @@ view Page() {
       <keys.Keys/>
       <keys.Accents/>
       <sheet.Sheet/>
+    </div>
+    <div class="lessons">
+      <slow_motion.SlowMotion/>
     </div>
   </main>
 }

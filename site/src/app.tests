@@ -8,8 +8,8 @@ test "the number keys, the home row and the keys on the screen all play" {
   tab = struck_in()
   play(tab, "123456789")
   for key in "asdfghjkl".chars { tab.press("{key}") }
-  tab.click("D")
-  tab.press_in("Low G", "enter")
+  tab.click("Play D")
+  tab.press_in("Play Low G", "enter")
   expect letters(tab) == "GABCDEFGA" + "GABCDEFGA" + "DG"
   expect tab.texts(css(".key.held .name")) == ["Low G"]
 }

@@ -27,7 +27,7 @@ view Key(note: Note) {
   <button
     class="key plain"
     class.held={note == player.written.last_note()}
-    aria-label={note.label}
+    aria-label="Play {note.label}"
     on.pointerdown={if event.button == 0 { player.press(note, event.shift) }}
     on.click={if event.click_count == 0 { player.press(note, event.shift) }}
   >

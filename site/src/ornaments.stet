@@ -11,7 +11,7 @@ pub table Kind   | label: Str         | about: Str {
   half_doubling  | "Half doubling"    | "There's no room for a flick above the note, so only the second is played."
   throw          | "Throw"            | "The bottom hand rolls up from low G and lands on D."
   grip           | "Grip"             | "The chanter closes to low G, and one flick splits that in two."
-  taorluath      | "Taorluath"        | "A grip with an E flick on the end. Say TOR-loo-ah."
+  taorluath      | "Taorluath"        | "A grip with an E flick on the end. It's pronounced “torlooa”."
   birl           | "Birl"             | "The little finger sweeps across its hole twice."
 }
 

@@ -24,7 +24,9 @@ header { display: flex; flex-wrap: wrap; align-items: center; gap: 4px 8px }
 }
 
 .music { display: flex; flex: 1 0 auto }
-.entry { flex: none }
+.entry { flex: none; width: auto; padding: 0; border-radius: 6px; color: inherit }
+.entry:hover { background: #0000000f }
+.entry[aria-current="true"] { background: #f0bb5266 }
 
 /* These were fingered while the bag was empty. */
 .unheard :global(g) { opacity: 0.4 }

@@ -1,11 +1,19 @@
 // The transcript, as one long staff.
 import ./player
 import ./staff
+import ./study
 import ./transcript { Entry }
 
 pub view Sheet() {
   var shows_ornaments = true
   live entries = player.written.entries
+
+  // The staff may have been scrolled back to look at something.
+  task show_newest {
+    restart on @entries.size
+
+    Window.scroll("staff", 0, 0)
+  }
 
   <section class="sheet" aria-label="Transcript">
     <header>
@@ -23,14 +31,17 @@ pub view Sheet() {
       <div class="scroller" id="staff">
         <div class="music">
           for i, entry in @entries key i {
-            <span
-              class="entry"
+            <button
+              id="entry-{i}"
+              class="entry plain"
               class.unheard={not entry.is_heard}
-              role="img"
               aria-label={describe(entry, @shows_ornaments)}
+              aria-current={study.position == i}
+              tabindex="-1"
+              on.click={study.show(i)}
             >
               <staff.Written entry={entry} shows_ornament={@shows_ornaments}/>
-            </span>
+            </button>
           }
           <staff.Blank/>
         </div>

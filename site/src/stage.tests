@@ -33,7 +33,7 @@ test "a drag past the end turns back at once" {
 test "one finger can squeeze while another plays, and an interruption ends the drag" {
   tab = open_tab("/")
   tab.finger_down(css(scene), 300.0, 200.0)
-  tab.finger_down("D", 20.0, 20.0, finger: 2)
+  tab.finger_down("Play D", 20.0, 20.0, finger: 2)
   tab.finger_up(finger: 2)
   tab.finger_move(css(scene), 1.0, 200.0)
   expect tab.value("Arm") == "0" and letters(tab) == "D"

@@ -56,7 +56,7 @@ test "the arm bends the pitch, and the tuner and the advice agree about which wa
 
 test "Space is a breath even when a button has the focus" {
   tab = open_tab("/")
-  tab.click("D")
+  tab.click("Play D")
   tab.press_in("Clear", "space")
   wait(1s)
   expect letters(tab) == "D" and air(tab) > 30.0

@@ -1,0 +1,68 @@
+import test_tabs { BrowserTab, css, open_tab, wait }
+import ./fingering
+import ./helpers { FakeSpeaker, play }
+import ./speaker { Speaker }
+
+with test_tabs, Speaker = FakeSpeaker {}
+
+fn title(tab: BrowserTab) -> Text { tab.texts(css("h3")).join("") }
+
+fn lifted(tab: BrowserTab) -> List<Text> {
+  fingering.Hole.all
+    .map(hole => Text(hole.name))
+    .filter(name => tab.count(css(".lifted[data-hole={name}]")) == 1)
+}
+
+test "the fingers of the note just played go by one step at a time" {
+  tab = open_tab("/")
+  expect title(tab) == "For example: Doubling to C"
+  play(tab, "3")
+  expect title(tab) == "Grace note to B"
+  expect tab.texts(css(".steps button")) == ["E", "High G", "B"]
+  expect lifted(tab) == ["top_ring", "bottom_little"] and tab.is_visible("Start on E.")
+  wait(750ms)
+  expect lifted(tab) == ["top_index", "bottom_ring", "bottom_little"]
+  expect tab.is_visible("Lift top index and bottom ring. Lower top ring.")
+  wait(750ms)
+  expect lifted(tab) == ["bottom_ring", "bottom_little"] and tab.is_visible("Lower top index.")
+}
+
+test "quick playing lets one ornament finish, and then shows the newest" {
+  tab = open_tab("/")
+  play(tab, "345")
+  wait(2s)
+  expect title(tab) == "Grace note to B"
+  wait(500ms)
+  expect title(tab) == "Grace note to D"
+}
+
+test "any note of the transcript can be chosen, and a step can be held" {
+  tab = open_tab("/")
+  play(tab, "345")
+  tab.click(css(".entry:nth-child(2)"))
+  tab.click("Step 2: High G")
+  wait(10s)
+  expect title(tab) == "Grace note to C"
+  expect tab.texts(css(".steps [aria-pressed=true]")) == ["High G"]
+  expect tab.texts(css(".entry[aria-current=true]")) == ["C"]
+
+  tab.click("Replay")
+  expect tab.is_visible("Start on B.")
+  tab.click("Earlier note")
+  expect title(tab) == "Grace note to B" and tab.is_disabled("Earlier note")
+  tab.click("Later note")
+  tab.click("Later note")
+  expect title(tab) == "Grace note to D" and tab.is_disabled("Later note")
+}
+
+test "clearing the transcript in the middle of a replay does no harm" {
+  tab = open_tab("/")
+  tab.click("Heavy")
+  play(tab, "22")
+  wait(3s)
+  tab.click("Clear")
+  expect tab.is_disabled("Earlier note") and tab.is_disabled("Later note")
+  tab.click("Light")
+  play(tab, "7")
+  expect title(tab) == "Plain change to F" and tab.is_visible("Start on Low A.")
+}

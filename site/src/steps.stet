@@ -1,0 +1,29 @@
+// Takes a change of note apart into the positions that the hands pass through.
+import ./fingering { Fingering, Hole }
+import ./transcript { Entry }
+
+pub fn of(entry: Entry) -> List<Fingering> {
+  // The slow motion has the same notes as the transcript, in the same order.
+  claim result.map(step => step.note)
+    == [entry.previous] + entry.ornament.graces + [entry.press.note]
+
+  graces = entry.ornament.graces
+  flicks = List.filled_by(graces.size, i => {
+    Fingering { note: graces[i], leads_to: graces.get(i + 1) else entry.press.note }
+  })
+
+  [Fingering { note: entry.previous }] + flicks + [Fingering { note: entry.press.note }]
+}
+
+// Says which fingers move, as in "Lift top index. Lower bottom ring."
+pub fn describe_move(from: Fingering, to: Fingering) -> Text {
+  lifted = Hole.all.filter(hole => to.is_open(hole) and not from.is_open(hole))
+  lowered = Hole.all.filter(hole => from.is_open(hole) and not to.is_open(hole))
+  [sentence("Lift", lifted), sentence("Lower", lowered)].filter(it => not it.is_empty()).join(" ")
+}
+
+fn sentence(verb: Str, holes: [Hole]) -> Text {
+  if holes.is_empty() { return "" }
+  if holes.size > 2 { return "{verb} {holes.size} fingers." }
+  "{verb} {holes.map(hole => hole.finger).join(" and ")}."
+}
