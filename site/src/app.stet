@@ -1,10 +1,12 @@
 // Bagpipes Never Rest: a Highland bagpipe that adds its own ornaments.
+import ./guide
 import ./keys
 import ./player
 import ./sheet
 import ./slow_motion
 import ./speaker { Speaker, WebAudio }
 import ./stage
+import ./tune_list
 import ./volume
 import ./wind
 
@@ -50,12 +52,13 @@ view Page() {
     }
     <div class="instrument">
       <stage.Stage/>
+      if player.lesson is some(lesson) { <guide.Guide lesson={lesson}/> } else { <keys.Accents/> }
       <keys.Keys/>
-      <keys.Accents/>
       <sheet.Sheet/>
     </div>
     <div class="lessons">
       <slow_motion.SlowMotion/>
+      <tune_list.TuneList/>
     </div>
   </main>
 }

@@ -26,6 +26,8 @@
   box-shadow: 0 1px 0 #9d8c66;
 }
 
+.key.wanted { outline: 3px solid var(--green); outline-offset: 1px }
+.key.wanted kbd { background: var(--green) }
 .key:active { filter: brightness(0.92) }
 
 .name {
@@ -46,6 +48,7 @@
   display: flex;
   align-items: center;
   gap: 10px;
+  min-height: 2.75rem;
 }
 
 @media (max-width: 640px) {

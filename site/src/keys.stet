@@ -27,6 +27,7 @@ view Key(note: Note) {
   <button
     class="key plain"
     class.held={note == player.written.last_note()}
+    class.wanted={note == player.wanted?.note}
     aria-label="Play {note.label}"
     on.pointerdown={if event.button == 0 { player.press(note, event.shift) }}
     on.click={if event.click_count == 0 { player.press(note, event.shift) }}
@@ -61,6 +62,14 @@ pub view Accents() {
         </button>
       }
     </div>
-    <small class="muted keyboard-only">"Hold " <kbd>"Shift"</kbd> " for a heavy one"</small>
+    <small class="muted keyboard-only">
+      "Play with "
+      <kbd>"1"</kbd>
+      " to "
+      <kbd>"9"</kbd>
+      " or the home row. Hold "
+      <kbd>"Shift"</kbd>
+      " for a heavy accent."
+    </small>
   </div>
 }

@@ -1,21 +1,37 @@
 // The player's fingers: what they press, and the transcript of it.
+import ./lesson { Lesson }
 import ./notes { Accent, Note, Press }
 import ./speaker { Speaker }
 import ./transcript { Transcript }
+import ./tunes { Tune }
 import ./volume
 import ./wind
 
 // Pipers strike in on E.
 pub var written = Transcript(:e)
 pub var accent = Accent.firm
+pub var lesson: Lesson? = none
+
+pub live wanted: Press? = @lesson?.next()?.press
 
 pub fn choose_accent(chosen: Accent) { @accent = chosen }
 
 pub fn press(note: Note, is_stressed: Bool) {
-  pressed = Press { note, accent: if is_stressed { :heavy } else { @accent } }
-  @written.write(pressed, Clock.now().ms(), wind.pipe.phase != :silent)
+  pressed = Press { note, accent: if is_stressed { :heavy } else { usual_accent(note) } }
+  is_heard = wind.pipe.phase != :silent
+  @written.write(pressed, Clock.now().ms(), is_heard)
   Speaker.send(:play(pressed))
+  if is_heard and edit @lesson is some(lesson) { lesson.hear(note, wind.pipe.is_steady()) }
 }
+
+// A tune brings its own accents.
+fn usual_accent(note: Note) -> Accent {
+  if @wanted is some(wanted) and wanted.note == note { wanted.accent } else { @accent }
+}
+
+pub fn learn(tune: Tune) { @lesson = Lesson(tune) }
+
+pub fn leave_lesson() { @lesson = none }
 
 // The synthesizer isn't made until the first breath, so it has to be told what it has missed.
 pub fn breathe() {

@@ -37,7 +37,7 @@ fn end_drag(event: PointerEvent) {
 pub view Stage() {
   live tip = advice.about(wind.pipe, player.written.entries.last()?.is_heard == false)
 
-  <section class="stage" aria-label="The pipe">
+  <section id="stage" class="stage" aria-label="The pipe">
     <glen.Glen/>
     <div
       class="scene"

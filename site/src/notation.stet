@@ -1,0 +1,38 @@
+// A tune as text, such as "A2 !d4 .f1". Each word is a note in ABC notation and its length, after a
+// dot if it's firm or an exclamation mark if it's heavy.
+import ./notes { Accent, Note, Press }
+
+// No pipe tune holds a note for longer than ten seconds.
+pub type Length = Int where 1 <= it <= 10_000
+
+pub data Beat { press: Press, ms: Length }
+
+const letters = "GABcdefga"
+
+table mark(accent: Accent) -> Str {
+  :light => ""
+  :firm  => "."
+  :heavy => "!"
+}
+
+// Each unit of length lasts `unit_ms`. This gives none if any word is wrong, or if there are none.
+pub fn read(text: Str, unit_ms: Length) -> List<Beat>? {
+  var beats = List<Beat>()
+  for word in text.words() { beats.push(try read_word(word, unit_ms)) }
+  if beats.is_empty() { none } else { beats }
+}
+
+fn read_word(word: [u8], unit_ms: Length) -> Beat? {
+  accent: Accent = if word.starts_with("!") {
+    :heavy
+  } else if word.starts_with(".") {
+    :firm
+  } else {
+    :light
+  }
+
+  rest = word[mark(accent).size..]
+  note = Note.all[try letters.bytes.find(try rest.first())]
+  units = try Length.of(try (try rest[1..].utf8()).parse_digits(10))
+  Beat { press: Press { note, accent }, ms: try Length.of(units * unit_ms) }
+}
