@@ -9,11 +9,12 @@ pub table Advice | words: Str {
   squeeze        | "That's flat. Squeeze harder."
   ease           | "That's sharp. Ease off."
   steady         | "Steady! Now play."
+  listen         | "Listen! Or play a key to take over."
   dying          | "The bag's empty. Urrrrgh…"
 }
 
 // `has_fingered_in_vain` is whether their last note went unheard.
-pub fn about(pipe: Bag, has_fingered_in_vain: Bool) -> Advice {
+pub fn about(pipe: Bag, has_fingered_in_vain: Bool, is_listening: Bool) -> Advice {
   // Following it never makes the tuning worse.
   claim if result == :squeeze { pipe.pressure < bag.true_pressure }
   claim if result == :ease { pipe.pressure > bag.true_pressure }
@@ -23,7 +24,7 @@ pub fn about(pipe: Bag, has_fingered_in_vain: Bool) -> Advice {
     :striking_in => :filling
     :groaning => :dying
     :sounding if pipe.is_low() => :breathe
-    :sounding if pipe.is_steady() => :steady
+    :sounding if pipe.is_steady() => if is_listening { :listen } else { :steady }
     :sounding => if pipe.pressure < bag.true_pressure { :squeeze } else { :ease }
   }
 }

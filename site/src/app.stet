@@ -18,7 +18,7 @@ fn handle_key(event: KeyEvent) {
   if event.ctrl or event.meta or event.alt { return }
   match event.code {
     "Space" => if not event.repeat { player.breathe() }
-    "Escape" => wind.let_out()
+    "Escape" => player.stop()
     "ArrowLeft" => wind.set_squeeze(wind.squeeze - squeeze_a_key)
     "ArrowRight" => wind.set_squeeze(wind.squeeze + squeeze_a_key)
     else => {

@@ -53,19 +53,15 @@ pub view Gauges() {
       >
         "Breathe" <kbd class="keyboard-only">"Space"</kbd>
       </button>
-      <button aria-label="Stop" disabled={not wind.pipe.is_alive()} on.click={wind.let_out()}>
+      <button aria-label="Stop" disabled={not wind.pipe.is_alive()} on.click={player.stop()}>
         "Stop" <kbd class="keyboard-only">"Esc"</kbd>
       </button>
     </div>
     <div class="buttons helpers">
-      <button
-        class="small"
-        aria-pressed={wind.is_breath_helped}
-        on.click={wind.toggle_breath_help()}
-      >
+      <button class="small" aria-pressed={wind.helpers.breath} on.click={wind.toggle_breath_help()}>
         "Auto breath"
       </button>
-      <button class="small" aria-pressed={wind.is_arm_helped} on.click={wind.toggle_arm_help()}>
+      <button class="small" aria-pressed={wind.helpers.arm} on.click={wind.toggle_arm_help()}>
         "Auto arm"
       </button>
     </div>

@@ -26,7 +26,7 @@ pub view Keys() {
 view Key(note: Note) {
   <button
     class="key plain"
-    class.held={note == player.written.last_note()}
+    class.held={note == player.shown.last_note()}
     class.wanted={note == player.wanted?.note}
     aria-label="Play {note.label}"
     on.pointerdown={if event.button == 0 { player.press(note, event.shift) }}

@@ -1,6 +1,7 @@
 // The player's fingers: what they press, and the transcript of it.
 import ./lesson { Lesson }
 import ./notes { Accent, Note, Press }
+import ./recital
 import ./speaker { Speaker }
 import ./transcript { Transcript }
 import ./tunes { Tune }
@@ -12,11 +13,14 @@ pub var written = Transcript(:e)
 pub var accent = Accent.firm
 pub var lesson: Lesson? = none
 
+// The transcript of whoever played last, which ends on the note that the fingers are on.
+pub live shown = recital.latest?.written else @written
 pub live wanted: Press? = @lesson?.next()?.press
 
 pub fn choose_accent(chosen: Accent) { @accent = chosen }
 
 pub fn press(note: Note, is_stressed: Bool) {
+  recital.hand_back()
   pressed = Press { note, accent: if is_stressed { :heavy } else { usual_accent(note) } }
   is_heard = wind.pipe.phase != :silent
   @written.write(pressed, Clock.now().ms(), is_heard)
@@ -29,7 +33,10 @@ fn usual_accent(note: Note) -> Accent {
   if @wanted is some(wanted) and wanted.note == note { wanted.accent } else { @accent }
 }
 
-pub fn learn(tune: Tune) { @lesson = Lesson(tune) }
+pub fn learn(tune: Tune) {
+  if recital.playing is not none { stop() }
+  @lesson = Lesson(tune)
+}
 
 pub fn leave_lesson() { @lesson = none }
 
@@ -37,8 +44,13 @@ pub fn leave_lesson() { @lesson = none }
 pub fn breathe() {
   Speaker.wake()
   Speaker.send(:volume(volume.percent))
-  Speaker.send(:rest_on(@written.last_note()))
+  Speaker.send(:rest_on(@shown.last_note()))
   wind.breathe()
+}
+
+pub fn stop() {
+  recital.interrupt()
+  wind.let_out()
 }
 
 // The fingers stay where they are, so the next ornament still suits the note that's sounding.

@@ -1,7 +1,8 @@
 .sheet { display: grid; gap: 6px; min-width: 0 }
 
 header { display: flex; flex-wrap: wrap; align-items: center; gap: 4px 8px }
-.tally { flex: 1 1 14rem; color: var(--muted-foreground); font-size: 0.875rem }
+.tools { display: flex; flex-wrap: wrap; gap: 6px }
+.tally { flex: 1 1 auto; color: var(--muted-foreground); font-size: 0.875rem }
 
 .paper {
   display: flex;

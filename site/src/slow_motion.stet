@@ -36,7 +36,7 @@ fn turn_to(position: Int) {
 }
 
 view Controls() {
-  live position = study.position else player.written.entries.size
+  live position = study.position else player.shown.entries.size
 
   <button
     class="ghost icon small"
@@ -50,7 +50,7 @@ view Controls() {
   <button
     class="ghost icon small"
     aria-label="Later note"
-    disabled={@position + 1 >= player.written.entries.size}
+    disabled={@position + 1 >= player.shown.entries.size}
     on.click={turn_to(@position + 1)}
   >
     <Icon name={icons.chevron_right}/>

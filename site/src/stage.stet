@@ -5,6 +5,7 @@ import ./gauges
 import ./glen
 import ./piper
 import ./player
+import ./recital
 import ./wind
 
 // Dragging across this share of the picture takes the arm from slack to its hardest squeeze.
@@ -35,7 +36,11 @@ fn end_drag(event: PointerEvent) {
 }
 
 pub view Stage() {
-  live tip = advice.about(wind.pipe, player.written.entries.last()?.is_heard == false)
+  live tip = advice.about(
+    wind.pipe,
+    player.shown.entries.last()?.is_heard == false,
+    recital.playing is not none,
+  )
 
   <section id="stage" class="stage" aria-label="The pipe">
     <glen.Glen/>
@@ -53,7 +58,7 @@ pub view Stage() {
         role="img"
         aria-label="The piper"
       >
-        <piper.Piper pipe={wind.pipe} squeeze={wind.squeeze} note={player.written.last_note()}/>
+        <piper.Piper pipe={wind.pipe} squeeze={wind.squeeze} note={player.shown.last_note()}/>
       </svg>
       <p class="advice {@tip.name}">{@tip.words}</p>
       <p class="how">"Drag sideways to squeeze the bag"</p>

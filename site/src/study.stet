@@ -22,7 +22,7 @@ pub var step = 0
 var last_position = 0
 var has_newer = false
 
-live entries = player.written.entries
+live entries = player.shown.entries
 pub live fingerings = steps.of(@entry)
 pub live is_example = @entry == example
 

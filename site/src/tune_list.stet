@@ -1,5 +1,7 @@
 // The tunes to choose from.
+import icons { Icon }
 import ./player
+import ./recital
 import ./tunes { Tune }
 
 pub view TuneList() {
@@ -12,14 +14,31 @@ pub view TuneList() {
 }
 
 view Row(tune: Tune) {
+  live is_playing = recital.playing == tune.title
+
   <li class.current={player.lesson?.tune.title == tune.title}>
     <div><b>{tune.title}</b><small>{tune.about}</small></div>
+    <button
+      class="small icon"
+      class.primary={@is_playing}
+      aria-label="{if @is_playing { "Stop" } else { "Listen to" }} {tune.title}"
+      on.click={if @is_playing { player.stop() } else { listen(tune) }}
+    >
+      <Icon name={if @is_playing { icons.square } else { icons.play }}/>
+    </button>
     <button class="small" aria-label="Learn {tune.title}" on.click={learn(tune)}>"Learn"</button>
   </li>
 }
 
-// On a phone, this list is a long way below the keys.
+fn listen(tune: Tune) {
+  recital.start(tune)
+  show_stage()
+}
+
 fn learn(tune: Tune) {
   player.learn(tune)
-  Window.scroll_into_view("stage")
+  show_stage()
 }
+
+// On a phone, this list is a long way below the piper.
+fn show_stage() { Window.scroll_into_view("stage") }

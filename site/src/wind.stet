@@ -9,14 +9,20 @@ const ticks_a_trace_point = 4
 // After a stall, the bag catches up by no more than this, so that it can't die unseen.
 const longest_frame_ms = 100.0
 
+pub data Helpers { arm: Bool = false, breath: Bool = false }
+
 pub var pipe = Bag()
 pub var squeeze: Squeeze = 40
-pub var is_arm_helped = false
-pub var is_breath_helped = false
+pub var helpers = Helpers {}
+
+// What the player had chosen, while a recital has both helpers on.
+var own_helpers: Helpers? = none
 
 // The newest comes first.
 pub var trace: List<Pressure> = []
 var ticks = 0
+
+pub live is_at_rest = @pipe.phase == :silent and not @pipe.wants_breath and @pipe.lungs == :ready
 
 pub fn breathe() { @pipe.breathe() }
 
@@ -24,16 +30,25 @@ pub fn let_out() { @pipe.let_out() }
 
 // Moving the arm takes it back from the helper.
 pub fn set_squeeze(percent: Int) {
-  @is_arm_helped = false
+  @helpers.arm = false
   @squeeze = percent.clamp(0, bag.full_squeeze)
 }
 
-pub fn toggle_arm_help() { @is_arm_helped = not @is_arm_helped }
+pub fn toggle_arm_help() { @helpers.arm = not @helpers.arm }
 
-pub fn toggle_breath_help() { @is_breath_helped = not @is_breath_helped }
+pub fn toggle_breath_help() { @helpers.breath = not @helpers.breath }
+
+pub fn borrow_helpers() {
+  if @own_helpers is none { @own_helpers = @helpers }
+  @helpers = Helpers { arm: true, breath: true }
+}
+
+pub fn return_helpers() {
+  if @own_helpers.take() is some(own) { @helpers = own }
+}
 
 task keep_time {
-  run while @pipe.phase != :silent or @pipe.wants_breath or @pipe.lungs != :ready
+  run while not @is_at_rest
 
   var done_until = await Window.next_frame()
   loop {
@@ -60,8 +75,8 @@ task stop_when_hidden {
 }
 
 fn tick() {
-  if @is_breath_helped and @pipe.is_low() { @pipe.breathe() }
-  if @is_arm_helped and @pipe.is_alive() { @squeeze = @pipe.ideal_squeeze() }
+  if @helpers.breath and @pipe.is_low() { @pipe.breathe() }
+  if @helpers.arm and @pipe.is_alive() { @squeeze = @pipe.ideal_squeeze() }
   @pipe.tick(@squeeze)
   extend_trace()
 }

@@ -1,0 +1,55 @@
+// The piper playing a tune by himself. He has a transcript of his own, so that the player's only
+// ever holds what they pressed.
+import ./notation { Beat }
+import ./player
+import ./speaker { Speaker }
+import ./transcript { Transcript }
+import ./tunes { Tune }
+import ./wind
+
+// He lets the drones settle before he begins.
+const settling_time = 800ms
+
+pub data Recital { title: Text, written: Transcript }
+
+// It outlasts the playing, so that its ornaments can be studied afterward.
+pub var latest: Recital? = none
+
+pub live playing: Text? = if perform.running { @latest?.title } else { none }
+
+pub fn start(tune: Tune) {
+  @latest = Recital { title: tune.title, written: Transcript(player.shown.last_note()) }
+  wind.borrow_helpers()
+  if not wind.pipe.is_alive() { player.breathe() }
+  perform(tune.beats)
+}
+
+action perform(beats: List<Beat>) {
+  restart if running
+
+  await until wind.pipe.phase == :sounding or wind.is_at_rest
+  await sleep(settling_time)
+  for beat in beats {
+    if not wind.pipe.is_alive() { break }
+    if edit @latest is some(recital) { recital.written.write(beat.press, Clock.now().ms(), true) }
+    Speaker.send(:play(beat.press))
+    await sleep(Duration.from_ms(beat.ms))
+  }
+
+  wind.return_helpers()
+  wind.let_out()
+}
+
+// This leaves the bag as it is.
+pub fn interrupt() {
+  perform.stop()
+  wind.return_helpers()
+}
+
+// Gives the pipe back to the player, with the fingers where they left them.
+pub fn hand_back() {
+  if @latest is none { return }
+  interrupt()
+  @latest = none
+  Speaker.send(:rest_on(player.written.last_note()))
+}

@@ -1,0 +1,76 @@
+import test_tabs { BrowserTab, css, open_tab, wait }
+import ./helpers { FakeSpeaker, entry, letters, play, reading, struck_in }
+import ./notes { Press }
+import ./speaker { Speaker }
+
+with test_tabs, Speaker = FakeSpeaker {}
+
+fn listening_to(title: Str) -> BrowserTab {
+  tab = open_tab("/")
+  tab.set_frame_rate(12)
+  tab.click("Listen to {title}")
+  tab
+}
+
+test "the piper strikes in, plays the whole tune in tune, and stops" {
+  tab = listening_to("Ode to Joy")
+  wait(8s)
+  expect reading(tab) == "In tune" and letters(tab) == "CCDEEDCBAABCCBB"
+  wait(10s)
+  expect letters(tab) == "CCDEEDCBAABCCBB" + "CCDEEDCBAABCBAA"
+  expect Speaker.cues.count(cue => cue is :play(_)) == 30
+  expect reading(tab) == "Silent" and tab.is_visible("Listen to Ode to Joy")
+  expect tab.attribute("Auto breath", "aria-pressed") == "false"
+}
+
+test "a key takes the pipe over, and the player's transcript has none of the piper's notes" {
+  tab = struck_in()
+  tab.click("Light")
+  play(tab, "3")
+  tab.click("Listen to Ode to Joy")
+  wait(1500ms)
+  expect letters(tab) == "CC"
+  play(tab, "3")
+  cues = Speaker.cues.filter(cue => cue is not :pressure(_))
+  expect cues[cues.size - 2..] == [:rest_on(:b), :play(Press { note: :b, accent: :light })]
+  wait(1s)
+  expect letters(tab) == "BB" and entry(tab, 2) == "Strike to B"
+  expect reading(tab) != "Groaning" and tab.attribute("Auto arm", "aria-pressed") == "false"
+}
+
+test "a recital that's stopped before its first note never begins" {
+  tab = listening_to("Ode to Joy")
+  wait(100ms)
+  if each(true, false) {
+    tab.press("escape")
+  } else {
+    tab.hide()
+    wait(1s)
+    tab.show()
+  }
+
+  tab.press("space")
+  wait(4s)
+  expect letters(tab) == "" and tab.is_visible("Listen to Ode to Joy")
+}
+
+test "a second tune replaces the first, and the player's helpers come back afterward" {
+  tab = open_tab("/")
+  tab.click("Auto breath")
+  tab.click("Listen to Ode to Joy")
+  wait(2s)
+  tab.click("Listen to Twinkle, Twinkle")
+  wait(2s)
+  expect letters(tab) == "AAE"
+  tab.click("Back to yours")
+  expect letters(tab) == "" and reading(tab) == "Groaning"
+  expect tab.texts(css(".helpers [aria-pressed=true]")) == ["Auto breath"]
+}
+
+test "a tune that's chosen during a groan waits for it" {
+  tab = struck_in()
+  tab.press("escape")
+  tab.click("Listen to Amazing Grace")
+  wait(4500ms)
+  expect letters(tab) == "AD"
+}
