@@ -39,6 +39,8 @@ main > :is(.masthead, .alert) { grid-column: 1 / -1 }
 .masthead { display: flex; flex-wrap: wrap; align-items: baseline; gap: 0 16px }
 .masthead p { flex: 1 1 16rem; color: var(--muted-foreground) }
 
+.invitation { display: flex; flex-wrap: wrap; align-items: center; gap: 8px }
+
 .volume { display: flex; align-items: center; align-self: center; gap: 8px }
 .volume input { width: 7rem; margin: 0 }
 

@@ -1,5 +1,7 @@
 // Bagpipes Never Rest: a Highland bagpipe that adds its own ornaments.
+import widgets/toasts
 import ./guide
+import ./invitation
 import ./keys
 import ./player
 import ./sheet
@@ -50,6 +52,7 @@ view Page() {
         "This browser won't make the sound here. It needs Web Audio, and an https address."
       </p>
     }
+    <invitation.Invitation/>
     <div class="instrument">
       <stage.Stage/>
       if player.lesson is some(lesson) { <guide.Guide lesson={lesson}/> } else { <keys.Accents/> }
@@ -60,5 +63,6 @@ view Page() {
       <slow_motion.SlowMotion/>
       <tune_list.TuneList/>
     </div>
+    <toasts.ToastList/>
   </main>
 }

@@ -36,3 +36,7 @@ fn read_word(word: [u8], unit_ms: Length) -> Beat? {
   units = try Length.of(try (try rest[1..].utf8()).parse_digits(10))
   Beat { press: Press { note, accent }, ms: try Length.of(units * unit_ms) }
 }
+
+pub fn write_word(beat: Beat, unit_ms: Length) -> Text {
+  "{mark(beat.press.accent)}{Char(letters[Int(beat.press.note)])}{beat.ms / unit_ms}"
+}

@@ -1,9 +1,13 @@
 // The transcript, as one long staff.
+import browser
+import widgets/toasts
 import ./player
 import ./recital
+import ./sharing
 import ./staff
 import ./study
 import ./transcript { Entry }
+import ./tunes { Tune }
 
 var shows_ornaments = true
 
@@ -30,7 +34,28 @@ pub view Sheet() {
 }
 
 view OwnTools() {
+  <button class="small" disabled={@entries.is_empty()} on.click={play_back()}>"Play back"</button>
+  <button class="small" disabled={@entries.is_empty()} on.click={share()}>"Share"</button>
   <button class="small" disabled={@entries.is_empty()} on.click={player.clear()}>"Clear"</button>
+}
+
+fn play_back() {
+  recital.start(Tune {
+    title: "Your tune, played back",
+    about: "",
+    beats: sharing.beats_of(@entries),
+  })
+}
+
+action share() {
+  skip if running
+
+  (page, _) = window.location.href.cut('#')
+  if await Clipboard.write("{page}#{sharing.to_fragment(sharing.beats_of(@entries))}") {
+    toasts.show("Copied a link to your tune.", kind: :success)
+  } else {
+    toasts.show("This browser wouldn't copy the link.", kind: :error)
+  }
 }
 
 fn leave_recital() {

@@ -1,0 +1,23 @@
+// Shows the tune that came in the page's link, if one did.
+import router
+import ./player
+import ./recital
+import ./sharing
+import ./tunes { Tune }
+
+pub view Invitation() {
+  match sharing.from_fragment(router.fragment()) {
+    :plain => {}
+    :damaged => <p class="alert warning">
+      "This link's tune is damaged. Ask for it again, or play your own."
+    </p>
+    :tune(beats) => {
+      tune = Tune { title: "A friend's tune", about: "", beats }
+      <div class="alert invitation">
+        <p>"Someone has sent you a tune of {beats.size.with_noun("note", "notes")}."</p>
+        <button class="primary small" on.click={recital.start(tune)}>"Hear it"</button>
+        <button class="small" on.click={player.learn(tune)}>"Learn it"</button>
+      </div>
+    }
+  }
+}

@@ -1,0 +1,44 @@
+import test_tabs { css, open_tab, wait }
+import ./helpers { FakeSpeaker, entry, letters, play, struck_in }
+import ./speaker { Speaker }
+
+with test_tabs, Speaker = FakeSpeaker {}
+
+test "playing it back keeps the rhythm, and leaves the player's transcript alone" {
+  tab = struck_in()
+  expect tab.is_disabled("Play back") and tab.is_disabled("Share")
+  play(tab, "2")
+  wait(2s)
+  play(tab, "6")
+  tab.click("Play back")
+  wait(2500ms)
+  expect letters(tab) == "A"
+  wait(500ms)
+  expect letters(tab) == "AE"
+  tab.click("Back to yours")
+  expect letters(tab) == "AE" and tab.is_visible("Your transcript")
+}
+
+test "a friend who opens the link can hear the tune, or learn it" {
+  tab = struck_in()
+  play(tab, "2")
+  tab.press("shift+s")
+  tab.click("Share")
+  expect tab.is_visible("Copied a link to your tune.")
+  (_, fragment) = (tab.copied() else "").cut('#')
+
+  friend = open_tab("/#{fragment else ""}", browser: "phone")
+  expect friend.is_visible("Someone has sent you a tune of 2 notes.")
+  friend.click("Hear it")
+  wait(2s)
+  expect letters(friend) == "AA" and entry(friend, 2) == "Birl to Low A"
+  friend.click("Learn it")
+  expect friend.texts(css(".guide li b")) == ["2", "2"]
+}
+
+test "a damaged link says so, and the pipe still works" {
+  tab = open_tab("/#tune=A25_!")
+  expect tab.has_text(css(".alert"), "damaged")
+  play(tab, "3")
+  expect letters(tab) == "B"
+}
