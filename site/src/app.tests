@@ -76,3 +76,14 @@ test "each key shows its fingering" {
   open_holes = List.filled_by(9, i => tab.count(css(".key:nth-child({i + 1}) .open")))
   expect open_holes == [0, 1, 2, 2, 3, 2, 3, 4, 4]
 }
+
+test "an ornament flickers on the keys of its own notes, and drifts up from the chanter" {
+  tab = struck_in()
+  play(tab, "4")
+  tab.press("shift+s")
+
+  // A taorluath is low G, D, low G and E.
+  flicks = List.filled_by(9, i => tab.count(css(".key:nth-child({i + 1}) .flick")))
+  expect flicks == [2, 0, 0, 0, 1, 1, 0, 0, 0]
+  expect tab.count(css(".notes")) == 2 and tab.count(css(".notes circle")) == 5
+}

@@ -4,7 +4,8 @@
 import ./notes { Note, Press }
 import ./ornaments
 
-const grace_microseconds = 36_000
+pub const grace_ms = 36
+const grace_microseconds = grace_ms * 1_000
 const melody_microseconds = 60_000
 
 // Each time the line grows by this many notes, it gains its normal speed again.

@@ -5,6 +5,7 @@
 }
 
 .key {
+  position: relative;
   display: flex;
   flex-direction: column;
   align-items: center;
@@ -29,6 +30,24 @@
 .key.wanted { outline: 3px solid var(--green); outline-offset: 1px }
 .key.wanted kbd { background: var(--green) }
 .key:active { filter: brightness(0.92) }
+
+.flick {
+  position: absolute;
+  inset: 0;
+  border-radius: inherit;
+  background: #ff6a4d;
+  opacity: 0;
+  animation: flick 0.25s ease-out;
+  pointer-events: none;
+}
+
+@keyframes flick {
+  from { opacity: 0.6 }
+}
+
+@media (prefers-reduced-motion: reduce) {
+  .flick { animation: none }
+}
 
 .name {
   font: 700 1.1rem/1.1 var(--font-heading);

@@ -1,4 +1,5 @@
 // The nine melody keys, and the accent that they're played with.
+import ./chanter
 import ./fingering { Fingering, Hole }
 import ./notes { Accent, Note }
 import ./player
@@ -32,10 +33,22 @@ view Key(note: Note) {
     on.pointerdown={if event.button == 0 { player.press(note, event.shift) }}
     on.click={if event.click_count == 0 { player.press(note, event.shift) }}
   >
+    <Flicks key={player.shown.entries.size} note={note}/>
     <span class="name">{note.label}</span>
     <Chart note={note}/>
     <kbd>"{number_of(note)}"</kbd>
   </button>
+}
+
+// A key flickers each time that the newest ornament passes through its note.
+view Flicks(note: Note) {
+  live graces: List<Note> = player.shown.entries.last()?.ornament.graces else []
+
+  for i, grace in @graces key i {
+    if grace == note {
+      <span class="flick" style.animation-delay="{i * chanter.grace_ms}ms"></span>
+    }
+  }
 }
 
 // The top hand's four holes, with the bottom hand's below them.

@@ -1,6 +1,7 @@
 // The top of the page: the piper in his glen, with the teacher's advice and the gauges.
 import ./advice
 import ./bag
+import ./flurry
 import ./gauges
 import ./glen
 import ./piper
@@ -59,6 +60,7 @@ pub view Stage() {
         aria-label="The piper"
       >
         <piper.Piper pipe={wind.pipe} squeeze={wind.squeeze} note={player.shown.last_note()}/>
+        <flurry.Flurry key={recital.latest is none} entries={player.shown.entries}/>
       </svg>
       <p class="advice {@tip.name}">{@tip.words}</p>
       <p class="how">"Drag sideways to squeeze the bag"</p>

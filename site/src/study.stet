@@ -1,12 +1,13 @@
 // Which change of note the slow motion is showing, and how far it has got.
+import ./chanter
 import ./notes { Press }
 import ./ornaments
 import ./player
 import ./steps
 import ./transcript { Entry }
 
-// This is twenty times as long as a real grace note.
-const step_time = 720ms
+const slowness = 20
+const step_time = Duration.from_ms(chanter.grace_ms * slowness)
 
 // Until something has been played, there's this to look at.
 const example = Entry {
