@@ -1,4 +1,4 @@
-import test_tabs { css }
+import test_tabs { css, open_tab, wait }
 import ./helpers { FakeSpeaker, entry, letters, play, struck_in }
 import ./speaker { Speaker }
 
@@ -86,4 +86,14 @@ test "an ornament flickers on the keys of its own notes, and drifts up from the 
   flicks = List.filled_by(9, i => tab.count(css(".key:nth-child({i + 1}) .flick")))
   expect flicks == [2, 0, 0, 0, 1, 1, 0, 0, 0]
   expect tab.count(css(".notes")) == 2 and tab.count(css(".notes circle")) == 5
+}
+
+test "a long transcript draws its newest notes, and the rest when they're asked for" {
+  set_time_limit(120s)
+  tab = open_tab("/")
+  play(tab, "12" + "3456".repeat(38))
+  wait(5s)
+  expect letters(tab) == "DE" + "BCDE".repeat(37)
+  tab.click("4 earlier")
+  expect letters(tab) == "GA" + "BCDE".repeat(38)
 }

@@ -40,5 +40,5 @@ pub fn letters(tab: BrowserTab) -> Text { tab.texts(css(".sheet .melody text")).
 
 // What a screen reader calls the transcript's entry at `position`, counting from 1.
 pub fn entry(tab: BrowserTab, position: Int) -> Text {
-  tab.name_of(css(".entry:nth-child({position})"))
+  tab.name_of(css("#entry-{position - 1}"))
 }

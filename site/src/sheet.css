@@ -31,3 +31,5 @@ header { display: flex; flex-wrap: wrap; align-items: center; gap: 4px 8px }
 
 /* These were fingered while the bag was empty. */
 .unheard :global(g) { opacity: 0.4 }
+
+.earlier { flex: none; align-self: center; margin-right: 8px }

@@ -9,6 +9,9 @@ import ./study
 import ./transcript { Entry }
 import ./tunes { Tune }
 
+// Drawing thousands of notes would make each key slow, so the older ones wait to be asked for.
+const notes_at_a_time = 150
+
 var shows_ornaments = true
 
 live entries = player.shown.entries
@@ -64,10 +67,14 @@ fn leave_recital() {
 }
 
 view Paper() {
+  var wanted = notes_at_a_time
+  live first = min(max(@entries.size - @wanted, 0), study.position else @entries.size)
+
   // The staff may have been scrolled back to look at something.
   task show_newest {
     restart on @entries.size
 
+    @wanted = notes_at_a_time
     Window.scroll("staff", 0, 0)
   }
 
@@ -75,7 +82,13 @@ view Paper() {
     <staff.Clef/>
     <div class="scroller" id="staff">
       <div class="music">
-        for i, entry in @entries key i {
+        if @first > 0 {
+          <button class="small earlier" on.click={@wanted = @entries.size - @first + notes_at_a_time}>
+            "{@first} earlier"
+          </button>
+        }
+        for i in @first..@entries.size {
+          entry = @entries[i]
           <button
             id="entry-{i}"
             class="entry plain"
