@@ -34,7 +34,7 @@ h1, h2, p { margin: 0 }
 h1 { color: var(--paper); font-size: 1.75rem }
 h2 { color: var(--paper); font: 700 1.15rem/1.3 var(--font-heading) }
 
-main > :is(.masthead, .alert) { grid-column: 1 / -1 }
+main > :is(.masthead, .alert, .primer) { grid-column: 1 / -1 }
 
 .masthead { display: flex; flex-wrap: wrap; align-items: baseline; gap: 0 16px }
 .masthead p { flex: 1 1 16rem; color: var(--muted-foreground) }
@@ -44,7 +44,8 @@ main > :is(.masthead, .alert) { grid-column: 1 / -1 }
 .volume { display: flex; align-items: center; align-self: center; gap: 8px }
 .volume input { width: 7rem; margin: 0 }
 
-.instrument, .lessons { display: grid; grid-template-columns: minmax(0, 1fr); align-content: start; gap: 12px }
+.instrument, .lessons { display: grid; grid-template-columns: minmax(0, 1fr); gap: 12px }
+.instrument { grid-template-rows: 1fr }
 
 .panel {
   display: grid;
@@ -55,6 +56,16 @@ main > :is(.masthead, .alert) { grid-column: 1 / -1 }
   border-radius: var(--radius);
   background: var(--panel);
 }
+
+.primer {
+  display: grid;
+  grid-template-columns: repeat(auto-fit, minmax(17rem, 1fr));
+  gap: 8px 28px;
+  color: var(--muted-foreground);
+  font-size: 0.85rem;
+}
+
+.primer b { color: var(--paper) }
 
 @media (max-width: 1020px) {
   main { grid-template-columns: minmax(0, 1fr) }
@@ -68,6 +79,6 @@ main > :is(.masthead, .alert) { grid-column: 1 / -1 }
   .volume input { width: 5rem }
 }
 
-@media (hover: none), (max-width: 640px) {
+@media (pointer: coarse), (max-width: 640px) {
   .keyboard-only { display: none }
 }

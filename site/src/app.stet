@@ -63,6 +63,24 @@ view Page() {
       <slow_motion.SlowMotion/>
       <tune_list.TuneList/>
     </div>
+    <Primer/>
     <toasts.ToastList/>
   </main>
+}
+
+view Primer() {
+  <footer class="primer">
+    <p>
+      <b>"No rests. "</b>
+      "The air never stops, so the same note twice would just be one long note. Press a key twice, and hear what keeps them apart."
+    </p>
+    <p>
+      <b>"No louder or softer. "</b>
+      "A piper stresses a note by decorating it. Try each key with a heavy accent, and then pick it in the transcript to watch the fingers."
+    </p>
+    <p>
+      <b>"No hiding. "</b>
+      "The drones hold their pitch while the melody bends. Ease your arm as you breathe, and squeeze as the bag empties."
+    </p>
+  </footer>
 }

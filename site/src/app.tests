@@ -1,4 +1,4 @@
-import test_tabs { css, open_tab, wait }
+import test_tabs { css, open_blank_tab, open_tab, wait }
 import ./helpers { FakeSpeaker, entry, letters, play, struck_in }
 import ./speaker { Speaker }
 
@@ -96,4 +96,15 @@ test "a long transcript draws its newest notes, and the rest when they're asked 
   expect letters(tab) == "DE" + "BCDE".repeat(37)
   tab.click("4 earlier")
   expect letters(tab) == "GA" + "BCDE".repeat(38)
+}
+
+test "it fits a phone, and a tap is one note" {
+  tab = open_blank_tab()
+  tab.add_touch_screen()
+  tab.resize(360, 740)
+  tab.visit("/")
+  tab.tap("Learn Scotland the Brave")
+  for _ in 0..2 { tab.tap("Play Low A") }
+  expect letters(tab) == "AA"
+  expect not tab.overflows_horizontally(css("html, .gauges, .keys, .panel"))
 }

@@ -34,11 +34,19 @@ polyline { fill: none; stroke: var(--line); stroke-width: 2; stroke-linejoin: ro
 .buttons kbd { border-color: currentColor; background: none; color: inherit; opacity: 0.75 }
 .helpers [aria-pressed="true"] { background: var(--green); color: var(--night) }
 
-.wanted { animation: beckon 1.2s ease-out infinite }
+.wanted { position: relative }
+
+.wanted::after {
+  content: "";
+  position: absolute;
+  inset: -4px;
+  border: 2px solid var(--gold);
+  border-radius: 14px;
+  animation: beckon 0.7s ease-in-out infinite alternate;
+}
 
 @keyframes beckon {
-  from { box-shadow: 0 0 0 0 #f0bb52aa }
-  to { box-shadow: 0 0 0 10px #f0bb5200 }
+  to { opacity: 0 }
 }
 
 @media (max-width: 640px) {
@@ -46,5 +54,5 @@ polyline { fill: none; stroke: var(--line); stroke-width: 2; stroke-linejoin: ro
 }
 
 @media (prefers-reduced-motion: reduce) {
-  .wanted { animation: none }
+  .wanted::after { animation: none }
 }

@@ -9,7 +9,7 @@ pub view Guide(lesson: Lesson) {
   <div class="guide">
     if lesson.next() is none {
       <p class="score" role="status">
-        <strong>"You played {lesson.tune.title}! "</strong>
+        <strong>"You played “{lesson.tune.title}”! "</strong>
         "{lesson.in_tune} of {@total} notes were in tune, with {lesson.slips.with_noun("slip", "slips")}."
       </p>
       <button class="small" on.click={player.learn(lesson.tune)}>"Again"</button>

@@ -43,7 +43,7 @@ test "the score counts the slips, and the notes that were in tune" {
   wait(500ms)
   play(tab, "445665432234322" + "9")
   expect tab.texts(css(".score"))
-    == ["You played Ode to Joy! 15 of 30 notes were in tune, with 2 slips."]
+    == ["You played “Ode to Joy”! 15 of 30 notes were in tune, with 2 slips."]
   tab.click("Again")
   expect upcoming(tab) == "4456654"
 }

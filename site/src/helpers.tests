@@ -39,6 +39,4 @@ pub fn play(tab: BrowserTab, numbers: Str) {
 pub fn letters(tab: BrowserTab) -> Text { tab.texts(css(".sheet .melody text")).join("") }
 
 // What a screen reader calls the transcript's entry at `position`, counting from 1.
-pub fn entry(tab: BrowserTab, position: Int) -> Text {
-  tab.name_of(css("#entry-{position - 1}"))
-}
+pub fn entry(tab: BrowserTab, position: Int) -> Text { tab.name_of(css("#entry-{position - 1}")) }

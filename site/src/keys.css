@@ -2,6 +2,7 @@
   display: grid;
   grid-template-columns: repeat(9, minmax(0, 1fr));
   gap: clamp(3px, 0.6vw, 8px);
+  padding-bottom: 6px;
 }
 
 .key {

@@ -5,8 +5,6 @@ import ./fingering { Fingering, Hole }
 import ./notes { Note }
 import ./tuning
 
-pub const width = 440.0
-
 pub view Piper(pipe: Bag, squeeze: Squeeze, note: Note) {
   live fullness = F64(pipe.air) / F64(bag.capacity)
   live bag_top = (206.0 - 30.0 * @fullness).round_to(1)

@@ -7,7 +7,8 @@ header { display: flex; flex-wrap: wrap; align-items: center; gap: 4px 8px }
 .paper {
   display: flex;
   min-width: 0;
-  padding: 2px 12px 4px;
+  min-height: 136px;
+  padding: 4px 12px 0;
   border-radius: var(--radius);
   background: var(--paper);
   color: var(--ink);

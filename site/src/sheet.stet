@@ -83,7 +83,10 @@ view Paper() {
     <div class="scroller" id="staff">
       <div class="music">
         if @first > 0 {
-          <button class="small earlier" on.click={@wanted = @entries.size - @first + notes_at_a_time}>
+          <button
+            class="small earlier"
+            on.click={@wanted = @entries.size - @first + notes_at_a_time}
+          >
             "{@first} earlier"
           </button>
         }

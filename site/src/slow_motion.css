@@ -23,5 +23,6 @@ h3 { margin: 0; color: var(--gold); font-size: 0.95rem }
   --tone: var(--paper);
 }
 
+.steps span { display: block; width: min-content; margin: auto }
 .steps .grace { font-size: 0.75rem; --tone: #ff9273 }
 .steps [aria-pressed="true"] { background: var(--tone); color: var(--ink) }

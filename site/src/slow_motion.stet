@@ -67,7 +67,7 @@ view Steps() {
         aria-pressed={i == study.step}
         on.click={study.pause_at(i)}
       >
-        {step.note.label}
+        <span>{step.note.label}</span>
       </button>
     }
   </div>

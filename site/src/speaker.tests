@@ -48,8 +48,15 @@ test "hiding the tab silences the pipe" with test_tabs, Speaker = FakeSpeaker {}
 }
 
 test "the real synthesizer starts and takes its cues" with test_tabs {
+  set_time_limit(120s)
   tab = struck_in()
   play(tab, "226")
   wait(200ms)
   expect reading(tab) == "In tune" and tab.count(role(:alert)) == 0
+}
+
+// This has the real speaker, since a page that's being reloaded can't reach a test's fake.
+test "random use breaks nothing" with test_tabs {
+  set_time_limit(120s)
+  open_tab("/").run_random_steps(40)
 }

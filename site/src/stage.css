@@ -28,13 +28,13 @@
 .advice.steady { background: #c9f3d9 }
 .advice:is(.breathe, .no_air, .dying) { background: #ffc7b5 }
 
-.how { position: absolute; bottom: 6px; left: 12px; color: var(--gold); font-size: 0.8rem }
+.how { position: absolute; bottom: 6px; left: 12px; max-width: 7.5rem; color: var(--gold); font-size: 0.8rem; line-height: 1.25 }
 
 @media (max-width: 640px) {
   .stage { grid-template-columns: minmax(0, 1fr) 11.5rem }
   .stage > :global(.gauges) { margin: 6px 6px 6px 0; padding: 8px; font-size: 0.8rem }
   .scene { min-height: 15rem }
-  .scene svg { inset: auto auto 0 -12%; width: 128%; height: 70% }
+  .scene svg { inset: auto auto 0 0; width: 134%; height: 70% }
   .advice { top: 6px; right: 6px; left: 6px; max-width: none; padding: 6px 8px; font-size: 0.95rem }
-  .how { top: 3.6rem; left: 8px; font-size: 0.7rem }
+  .how { top: 3.6rem; left: 8px; max-width: none; font-size: 0.7rem }
 }

@@ -53,16 +53,11 @@ pub view Stage() {
       on.pointerup={end_drag(event)}
       on.pointercancel={end_drag(event)}
     >
-      <svg
-        viewBox="0 0 {piper.width} 320"
-        preserveAspectRatio="xMidYMax"
-        role="img"
-        aria-label="The piper"
-      >
+      <svg viewBox="40 0 460 320" preserveAspectRatio="xMidYMax" role="img" aria-label="The piper">
         <piper.Piper pipe={wind.pipe} squeeze={wind.squeeze} note={player.shown.last_note()}/>
         <flurry.Flurry key={recital.latest is none} entries={player.shown.entries}/>
       </svg>
-      <p class="advice {@tip.name}">{@tip.words}</p>
+      <p class="advice {@tip.name}" role="status">{@tip.words}</p>
       <p class="how">"Drag sideways to squeeze the bag"</p>
     </div>
     <gauges.Gauges/>
