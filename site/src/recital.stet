@@ -27,10 +27,9 @@ pub fn start(tune: Tune) {
 action perform(beats: List<Beat>) {
   restart if running
 
-  await until wind.pipe.phase == :sounding or wind.is_at_rest
+  await until wind.pipe.phase == :sounding
   await sleep(settling_time)
   for beat in beats {
-    if not wind.pipe.is_alive() { break }
     if edit @latest is some(recital) { recital.written.write(beat.press, Clock.now().ms(), true) }
     Speaker.send(:play(beat.press))
     await sleep(Duration.from_ms(beat.ms))
@@ -38,6 +37,15 @@ action perform(beats: List<Beat>) {
 
   wind.return_helpers()
   wind.let_out()
+}
+
+// The bag can still die under him, if the player turns off a helper or hides the tab.
+task end_with_the_bag {
+  run while perform.running
+
+  await until wind.pipe.is_alive() or wind.is_at_rest
+  await until not wind.pipe.is_alive()
+  interrupt()
 }
 
 // This leaves the bag as it is.

@@ -1,4 +1,4 @@
-import test_tabs { BrowserTab, css, open_tab, wait }
+import test_tabs { BrowserTab, becomes_true, css, open_tab, wait }
 import ./helpers { FakeSpeaker, entry, letters, play, reading, struck_in }
 import ./notes { Press }
 import ./speaker { Speaker }
@@ -73,4 +73,15 @@ test "a tune that's chosen during a groan waits for it" {
   tab.click("Listen to Amazing Grace")
   wait(4500ms)
   expect letters(tab) == "AD"
+}
+
+test "a bag that's left to empty ends the recital, and the player's next breath still counts" {
+  tab = listening_to("Amazing Grace")
+  tab.click("Auto breath")
+  expect becomes_true(20s, () => reading(tab) == "Groaning")
+  heard = letters(tab)
+  tab.press("space")
+  wait(5s)
+  expect letters(tab) == heard and tab.is_visible("Listen to Amazing Grace")
+  expect reading(tab) != "Silent"
 }
