@@ -22,6 +22,10 @@ test "the fingers of the note just played go by one step at a time" {
   expect lifted(tab) == ["top_ring", "bottom_little"] and tab.is_visible("Start on E.")
   wait(750ms)
   expect lifted(tab) == ["top_index", "bottom_ring", "bottom_little"]
+  expect tab.count(css(".moved")) == 3
+
+  // The sound comes from the top index finger's hole, which is the second.
+  expect tab.count(css(".speaking")) == 1 and tab.count(css(".speaking:nth-of-type(2)")) == 1
   expect tab.is_visible("Lift top index and bottom ring. Lower top ring.")
   wait(750ms)
   expect lifted(tab) == ["bottom_ring", "bottom_little"] and tab.is_visible("Lower top index.")

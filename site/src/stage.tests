@@ -51,3 +51,12 @@ test "the piper's face shows how it's going" {
   tab.press("escape")
   expect tab.count(css(".face.aghast")) == 1
 }
+
+test "the piper's fingers follow the keys" {
+  tab = open_tab("/")
+  tab.click("Play Low A")
+
+  // Only the bottom little finger stops short of the chanter, which is at 0.
+  expect tab.count(css(".scene .finger[d$=' 3'], .scene .finger[d$=' -3']")) == 6
+  expect tab.attribute(css(".scene .finger:last-child"), "d") == "M 19 94 H 10"
+}

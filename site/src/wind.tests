@@ -85,3 +85,21 @@ test "moving the arm takes it back from the helper" {
   tab.press("left")
   expect tab.attribute("Auto arm", "aria-pressed") == "false"
 }
+
+test "the trace starts at the needle, and trails off into the past" {
+  tab = struck_in()
+  tab.type("Arm", "100")
+  wait(1s)
+  points = (tab.attribute(css("polyline"), "points") else "").split(' ').list()
+  xs = points.filter_map(point => point.cut(',').0.to_float())
+  expect xs[0].is_near(number_in(tab, ".needle", "cx"), 2.0)
+
+  // There are 25 points to a second, and the pipe was in tune until a second ago.
+  expect xs[15] > 200.0 and 102.0 < xs[30] < 138.0
+}
+
+test "the arrow keys leave the arm alone while they're setting the volume" {
+  tab = open_tab("/")
+  tab.press_in("Volume", "right")
+  expect tab.value("Arm") == "40" and tab.value("Volume") == "65"
+}
