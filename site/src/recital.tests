@@ -85,3 +85,11 @@ test "a bag that's left to empty ends the recital, and the player's next breath 
   expect letters(tab) == heard and tab.is_visible("Listen to Amazing Grace")
   expect reading(tab) != "Silent"
 }
+
+test "the piper's first ornament starts from where the player left the fingers" {
+  tab = struck_in()
+  play(tab, "8")
+  tab.click("Listen to Twinkle, Twinkle")
+  wait(1s)
+  expect entry(tab, 1) == "Thumb grace note to Low A"
+}

@@ -87,6 +87,10 @@ test "the grace notes can be heard, in order, with no gap in the sound" {
   expect heard == [:low_g, :c, :high_g, :f, :high_g, :f]
 }
 
+test "the least pressure that a sounding bag can have is as loud as any" {
+  expect peak(sounding(:f, bag.least_pressure).record(100ms)) > 0.5
+}
+
 test "a collapsing bag groans far below the note, and an empty one is silent" {
   var synth = sounding(:f, 3_200)
   expect 570 < loudest_hertz(synth.record(40ms), 500, 830) < 620
