@@ -25,7 +25,7 @@ main {
   gap: 12px 16px;
   max-width: 84rem;
   margin: 0 auto;
-  padding: 12px 20px 16px;
+  padding: 10px 20px 8px;
   outline: none;
   background: none;
 }

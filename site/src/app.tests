@@ -108,3 +108,10 @@ test "it fits a phone, and a tap is one note" {
   expect letters(tab) == "AA"
   expect not tab.overflows_horizontally(css("html, .gauges, .keys, .panel"))
 }
+
+test "the staff's lines join up from the clef to the end" {
+  tab = open_tab("/")
+  play(tab, "29")
+  tops = tab.bounding_boxes(css(".paper svg")).map(box => box.y)
+  expect tops.size == 4 and tops.all(top => top == tops[0])
+}

@@ -25,7 +25,7 @@ header { display: flex; flex-wrap: wrap; align-items: center; gap: 4px 8px }
   scrollbar-width: thin;
 }
 
-.music { display: flex; flex: 1 0 auto }
+.music { display: flex; flex: 1 0 auto; align-items: flex-start }
 .entry { flex: none; width: auto; padding: 0; border-radius: 6px; color: inherit }
 .entry:hover { background: #0000000f }
 .entry[aria-current="true"] { background: #f0bb5266 }
