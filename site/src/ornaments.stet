@@ -1,4 +1,5 @@
 // Chooses the grace notes that lead from one melody note to the next.
+import ./movements
 import ./notes { Accent, Note }
 
 pub table Kind   | label: Str         | about: Str {
@@ -7,8 +8,9 @@ pub table Kind   | label: Str         | about: Str {
   thumb_grace    | "Thumb grace note" | "The usual finger is needed for high G, so the thumb flicks instead."
   strike         | "Strike"           | "The fingers bounce on the chanter, and the note dips for an instant."
   doubling       | "Doubling"         | "Two flicks, with a glimpse of the new note between them."
-  thumb_doubling | "Thumb doubling"   | "Coming from high G, the thumb makes the first of the two flicks."
+  thumb_doubling | "Thumb doubling"   | "Coming from high G, the thumb makes the first flick."
   half_doubling  | "Half doubling"    | "There's no room for a flick above the note, so only the second is played."
+  top_doubling   | "Doubling"         | "It's too high for the usual flicks, so a dip makes it sound twice."
   throw          | "Throw"            | "The bottom hand rolls up from low G and lands on D."
   grip           | "Grip"             | "The chanter closes to low G, and one flick splits that in two."
   taorluath      | "Taorluath"        | "A grip with an E flick on the end. It's pronounced “torlooa”."
@@ -29,6 +31,10 @@ pub fn between(previous: Note, next: Note, accent: Accent) -> Ornament {
 
   claim if accent == :heavy { result.graces.size >= 2 }
   claim (result.kind == :plain) == result.graces.is_empty()
+
+  // It's what its name says, and it suits both notes and the accent.
+  claim movements.is_true_to_name(previous, result, next)
+  claim movements.suits(result.kind, previous, next, accent)
 
   match accent {
     :light => light(previous, next)
@@ -77,8 +83,8 @@ table heavy(previous: Note, next: Note) -> Ornament {
   _                  | :e      => doubling(previous, next, :f)
   _                  | :f      => doubling(previous, next, :high_g)
   :high_g            | :high_g => doubling(previous, next, :f)
-  _                  | :high_g => made(:doubling, [:high_g, :f])
-  _                  | :high_a => made(:doubling, [:high_a, :high_g])
+  _                  | :high_g => made(:top_doubling, [:high_g, :f])
+  _                  | :high_a => made(:top_doubling, [:high_a, :high_g])
   _                  | _       => doubling(previous, next, :d)
 }
 
