@@ -7,6 +7,10 @@ pub fn of(entry: Entry) -> List<Fingering> {
   claim result.map(step => step.note)
     == [entry.previous] + entry.ornament.graces + [entry.press.note]
 
+  // The melody notes are fingered in full, and each grace note leads to the step after it.
+  claim result[0].leads_to is none and result[result.size - 1].leads_to is none
+  claim every i in 1..result.size - 1 { result[i].leads_to == result[i + 1].note }
+
   graces = entry.ornament.graces
   flicks = List.filled_by(graces.size, i => {
     Fingering { note: graces[i], leads_to: graces.get(i + 1) else entry.press.note }
