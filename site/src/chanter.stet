@@ -1,28 +1,57 @@
 // Which note the chanter is sounding, and which are lined up behind it. A quick player can press a
 // key in the middle of an ornament. Cutting that short could join two equal notes, so the new notes
 // wait their turn, and the line hurries when it grows long.
+//
+// It tells the time by the samples that have been played, so a note's length here is its length in
+// the sound.
 import ./notes { Note, Press }
 import ./ornaments
 
 pub const grace_ms = 36
-const grace_microseconds = grace_ms * 1_000
-const melody_microseconds = 60_000
+const melody_ms = 60
+
+// This is five cycles of low G. Much less would be a click, with no pitch to tell two notes apart.
+const least_ms = 12
 
 // Each time the line grows by this many notes, it gains its normal speed again.
 const notes_to_hurry = 7
 
-// A note, and the least time that it has to sound for.
-data Tone { note: Note, microseconds: Int }
+pub type SampleRate = Int where it > 0
+type Length = Int where grace_ms <= it <= melody_ms
 
-pub type Chanter { pub readonly note: Note, microseconds_left: Int, waiting: List<Tone> }
+// A note, and the time that it has to sound for when there's no hurry.
+data Tone { note: Note, ms: Length }
+
+pub type Chanter {
+  sample_rate: SampleRate,
+  tone: Tone,
+  // How many samples that tone has sounded for.
+  held: Int,
+  waiting: List<Tone>,
+}
   claim notes.are_distinct(@line())
 
 // The note that's sounding, and then those to come.
-spec fn Chanter.line(self) -> [Note] { [@note] + @waiting.map(tone => tone.note) }
+spec fn Chanter.line(self) -> [Note] { [@tone.note] + @waiting.map(tone => tone.note) }
 
-pub fn Chanter.new(note: Note) -> Chanter { Chanter { note, microseconds_left: 0, waiting: [] } }
+// Nobody pressed the first note, so it begins as if it had been held for a second already.
+pub fn Chanter.new(sample_rate: SampleRate, note: Note) -> Chanter {
+  claim result.line() == [note] and result.sample_rate == sample_rate
 
-fn Chanter.last_note(self) -> Note { @waiting.last()?.note else @note }
+  Chanter { sample_rate, tone: Tone { note, ms: melody_ms }, held: sample_rate, waiting: [] }
+}
+
+pub fn Chanter.note(self) -> Note {
+  claim result == @line()[0]
+
+  @tone.note
+}
+
+fn Chanter.last_note(self) -> Note {
+  claim result == @line().last()
+
+  @waiting.last()?.note else @tone.note
+}
 
 pub fn Chanter.play(edit self, press: Press) {
   claim @line()
@@ -30,28 +59,46 @@ pub fn Chanter.play(edit self, press: Press) {
       + ornaments.between(old @last_note(), press.note, press.accent).graces
       + [press.note]
 
+  claim identical(self, Chanter { ..old self, waiting: @waiting })
+
   graces = ornaments.between(@last_note(), press.note, press.accent).graces
-  @waiting.append(graces.map(note => Tone { note, microseconds: grace_microseconds }))
-  @waiting.push(Tone { note: press.note, microseconds: melody_microseconds })
+  @waiting.append(graces.map(note => Tone { note, ms: grace_ms }))
+  @waiting.push(Tone { note: press.note, ms: melody_ms })
 }
 
 // Puts the fingers on a note without playing it as a new one, as when the pipe changes hands.
 pub fn Chanter.rest_on(edit self, note: Note) {
   claim @last_note() == note
+  claim @line() == (if old @last_note() == note { old @line() } else { old @line() + [note] })
+  claim identical(self, Chanter { ..old self, waiting: @waiting })
 
-  if @last_note() != note {
-    @waiting.push(Tone { note, microseconds: grace_microseconds })
-  }
+  if @last_note() != note { @waiting.push(Tone { note, ms: grace_ms }) }
 }
 
-pub fn Chanter.advance(edit self, microseconds: u32) {
-  // However far behind it is, no note is skipped.
-  claim @line() == old @line() or @line() == (old @line())[1..]
+// Lets one sample pass. The note can only change between two cycles of its wave, where that won't
+// click.
+pub fn Chanter.advance(edit self, is_between_cycles: Bool) {
+  spec before = old @tone.note
+  spec queued = (old @waiting).size
+  spec heard_ms = (old @held + 1) * 1000 / old @sample_rate
 
+  // However far behind it is, no note is skipped.
+  claim @line() == (if @note() == before { old @line() } else { (old @line())[1..] })
+  claim @held == (if @note() == before { old @held + 1 } else { 0 })
+  claim @sample_rate == old @sample_rate
+
+  // Nor is one too short to hear, and in ordinary playing each has a grace note's full length.
+  claim if @note() != before { is_between_cycles and heard_ms >= 12 }
+  claim if @note() != before and queued < 7 { heard_ms >= 36 }
+
+  // It keeps moving, and as fast as it may when it's far behind.
+  claim if is_between_cycles and queued > 0 and heard_ms >= 60 { @note() != before }
+  claim if is_between_cycles and queued >= 28 and heard_ms >= 12 { @note() != before }
+
+  @held += 1
+  if not is_between_cycles or @waiting.is_empty() { return }
   hurry = 1 + @waiting.size / notes_to_hurry
-  @microseconds_left = max(@microseconds_left - Int(microseconds) * hurry, 0)
-  if @microseconds_left > 0 or @waiting.is_empty() { return }
-  next = @waiting.remove(0)
-  @note = next.note
-  @microseconds_left = next.microseconds
+  if @held * 1000 / @sample_rate < max(@tone.ms / hurry, least_ms) { return }
+  @tone = @waiting.remove(0)
+  @held = 0
 }

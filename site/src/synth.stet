@@ -34,8 +34,6 @@ pub type Synth {
   chanter: Chanter,
   // One for each note.
   waves: List<Wave>,
-  // The note of the cycle that's being played. It changes between cycles, where that won't click.
-  voiced: Note,
   phase: F64 = 0.0,
   drones: List<Drone>,
   pressure: Pressure = 0,
@@ -48,9 +46,8 @@ pub type Synth {
 pub fn Synth.new(sample_rate: F64, note: Note) -> Synth {
   Synth {
     sample_rate,
-    chanter: Chanter(note),
+    chanter: Chanter(sample_rate.ceil().to_int_clamped(1, Int.max_value()), note),
     waves: Note.all.map(it => Wave(F64(it.hertz), chanter_bore, sample_rate)),
-    voiced: note,
     drones: drone_hertz.map(hertz => Drone { wave: Wave(hertz, drone_bore, sample_rate), hertz }),
   }
 }
@@ -69,8 +66,10 @@ pub fn Synth.follow(edit self, cues: [Cue]) {
 }
 
 pub fn Synth.fill(edit self, edit block: [F32]) {
+  // The line of notes moves with the samples, and only with them.
+  claim Chanter.advance.calls.size == block.size
+
   seconds = F64(block.size) / @sample_rate
-  @chanter.advance(u32((seconds * 1e6).to_int_clamped(0, 1_000_000)))
   pressure = @glide(seconds)
   shudder = @shudder(seconds) * tuning.collapse(pressure)
   chanter_step = tuning.ratio(tuning.chanter_cents(pressure) + shudder) / @sample_rate
@@ -99,15 +98,15 @@ fn Synth.shudder(edit self, seconds: F64) -> F64 {
 
 // `step` is how far through its cycle a wave of 1 Hz would move in one sample.
 fn Synth.next_of_chanter(edit self, step: F64) -> F64 {
-  @phase += F64(@voiced.hertz) * step
-  if @phase >= 1.0 {
-    @phase -= 1.0
-    @voiced = @chanter.note
-  }
+  @phase += F64(@chanter.note().hertz) * step
+  is_between_cycles = @phase >= 1.0
+  if is_between_cycles { @phase -= 1.0 }
+  @chanter.advance(is_between_cycles)
+  note = @chanter.note()
 
   // A chanter is boldest at the bottom of its scale, and thin at the top.
-  level = chanter_level * (1.0 - 0.035 * F64(Int(@voiced)))
-  level * @waves[Int(@voiced)].at(@phase)
+  level = chanter_level * (1.0 - 0.035 * F64(Int(note)))
+  level * @waves[Int(note)].at(@phase)
 }
 
 fn Synth.next_of_drones(edit self, step: F64) -> F64 {

@@ -1,4 +1,5 @@
 // These tests listen to the samples, as a tuner would.
+import ./ornaments
 
 const rate = 48_000.0
 
@@ -104,4 +105,100 @@ test "the volume turns it down to nothing" {
   synth.follow([:volume(0)])
   _ = synth.record(2ms)
   expect peak(synth.record(50ms)) == 0.0
+}
+
+table Device   | sample_rate: F64 {
+  headset      | 16_000.0
+  compact_disc | 44_100.0
+  laptop       | 48_000.0
+  studio       | 96_000.0
+  finest       | 192_000.0
+}
+
+// A note that was heard, and how long it lasted.
+data Heard { note: Note, ms: F64 }
+
+// Plays each press after its wait in milliseconds, with the drones stopped, and listens until
+// `tail_ms` after the last. The blocks are of the size that browsers use.
+fn perform(sample_rate: F64, presses: [(Int, Press)], tail_ms: Int) -> List<Heard> {
+  var synth = Synth(sample_rate, :low_a), samples = List<F32>(), now_ms = 100
+  synth.drones.clear()
+  synth.gliding_pressure = F64(bag.true_pressure)
+  synth.follow([:pressure(bag.true_pressure)])
+  for (wait_ms, press) in presses {
+    now_ms += wait_ms
+    synth.record_until(edit samples, F64(now_ms) * sample_rate / 1000.0)
+    synth.follow([:play(press)])
+  }
+
+  synth.record_until(edit samples, F64(now_ms + tail_ms) * sample_rate / 1000.0)
+  notes_in(samples[128..], sample_rate)
+}
+
+fn Synth.record_until(edit self, edit samples: List<F32>, size: F64) {
+  var block = List.filled(128, F32(0.0))
+  while F64(samples.size) < size {
+    @fill(edit block)
+    samples.extend(block)
+  }
+}
+
+// Names each cycle of the wave by its length, so even a note of one cycle is noticed. A cycle
+// begins where the wave rises through zero, on its way from its trough to its peak.
+fn notes_in(samples: [F32], sample_rate: F64) -> List<Heard> {
+  var heard = List<Heard>(), last_start: F64? = none, has_dipped = false
+  for i in 1..samples.size {
+    (before, after) = (F64(samples[i - 1]), F64(samples[i]))
+    if before < -0.25 { has_dipped = true }
+    if not has_dipped or after < 0.0 { continue }
+    has_dipped = false
+    start = F64(i) - after / (after - before)
+    seconds = (start - (replace(edit last_start, start) else continue)) / sample_rate
+    note =
+      Note.all.min_by(it => (F64(it.hertz) - 1.0 / seconds).abs()) else panic("there are notes")
+    if heard.last()?.note != note { heard.push(Heard { note, ms: 0.0 }) }
+    heard[heard.size - 1].ms += seconds * 1000.0
+  }
+
+  heard
+}
+
+// A measured length can be out by a sample at each end.
+fn lasts(heard: Heard, least_ms: F64, sample_rate: F64) -> Bool {
+  heard.ms >= least_ms - 2000.0 / sample_rate
+}
+
+test "a flood of birls loses no note, and each lasts 12 ms, at any sample rate" {
+  set_time_limit(120s)
+  sample_rate = each(Device.all).sample_rate
+  birl = (10, Press { note: :low_a, accent: :heavy })
+  heard = perform(sample_rate, List.filled(200, birl), 10_000)
+  expect heard.size == 1 + 800
+  expect heard.map(it => it.note) == List.filled_by(801, i => [Note.low_a, :low_g][i % 2])
+  expect heard.all(it => lasts(it, 12.0, sample_rate))
+}
+
+test "in any playing, the samples have each note and its ornament, in order, and nothing else" (
+  presses: List<(u8, Press)>,
+  device: Device,
+) {
+  set_time_limit(120s)
+  var wanted = List.filled(1, Note.low_a)
+  for (_, press) in presses {
+    wanted.append(ornaments.between(wanted[wanted.size - 1], press.note, press.accent).graces)
+    wanted.push(press.note)
+  }
+
+  // Each press comes within 64 ms of the last, so most of them land in the middle of an ornament.
+  timed = presses.map(((wait, press)) => (Int(wait) / 4, press))
+  heard = perform(device.sample_rate, timed, 1_000 + 15 * wanted.size)
+  expect heard.map(it => it.note) == wanted
+  expect heard.all(it => lasts(it, 12.0, device.sample_rate))
+}
+
+test "an unhurried grace note lasts 36 ms, and at most a cycle more" {
+  sample_rate = each(Device.all).sample_rate
+  heard = perform(sample_rate, [(0, Press { note: :c, accent: :heavy })], 300)
+  expect heard.map(it => it.note) == [:low_a, :high_g, :c, :d, :c]
+  expect heard[1..4].all(it => lasts(it, 36.0, sample_rate) and it.ms < 38.0)
 }
