@@ -16,6 +16,9 @@ const least_ms = 12
 // Each time the line grows by this many notes, it gains its normal speed again.
 const notes_to_hurry = 7
 
+// A hurried note runs on to the end of its cycle, so this pace leaves the line time to catch up.
+const briskest_ms = 20
+
 pub type SampleRate = Int where it > 0
 type Length = Int where grace_ms <= it <= melody_ms
 
@@ -101,4 +104,11 @@ pub fn Chanter.advance(edit self, is_between_cycles: Bool) {
   if @held * 1000 / @sample_rate < max(@tone.ms / hurry, least_ms) { return }
   @tone = @waiting.remove(0)
   @held = 0
+}
+
+// How long to leave after a press. Whoever waits this long can play for ever, and the sound will
+// stay within a second of them.
+pub fn time_needed(previous: Note, press: Press) -> Duration {
+  graces = ornaments.between(previous, press.note, press.accent).graces
+  Duration.from_ms((graces.size + 1) * briskest_ms)
 }

@@ -1,5 +1,5 @@
-import test_tabs { css, open_tab, wait }
-import ./helpers { FakeSpeaker, entry, letters, play, struck_in }
+import test_tabs { becomes_true, css, open_tab, wait }
+import ./helpers { FakeSpeaker, entry, letters, play, reading, struck_in }
 import ./speaker { Speaker }
 
 with test_tabs, Speaker = FakeSpeaker {}
@@ -41,4 +41,17 @@ test "a damaged link says so, and the pipe still works" {
   expect tab.has_text(css(".alert"), "damaged")
   play(tab, "3")
   expect letters(tab) == "B"
+}
+
+test "a link that's too quick to play is slowed down, and the air lasts until its end" {
+  tab = open_tab("/#tune={List.filled(50, "!A1").join("_")}")
+  tab.set_frame_rate(12)
+  tab.click("Hear it")
+  expect becomes_true(3s, () => letters(tab) != "")
+
+  // The first birl is six notes, and the others are four, at 20 ms a note.
+  wait(2s)
+  expect 24 <= letters(tab).size <= 27 and reading(tab) == "In tune"
+  wait(2200ms)
+  expect letters(tab).size == 50 and reading(tab) == "Groaning"
 }

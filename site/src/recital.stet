@@ -1,5 +1,6 @@
 // The piper playing a tune by himself. He has a transcript of his own, so that the player's only
 // ever holds what they pressed.
+import ./chanter
 import ./notation { Beat }
 import ./player
 import ./speaker { Speaker }
@@ -30,9 +31,12 @@ action perform(beats: List<Beat>) {
   await until wind.pipe.phase == :sounding
   await sleep(settling_time)
   for beat in beats {
+    // A link can ask for more than the chanter can play. If he ran ahead of the sound, he'd let the
+    // air out with notes still to come.
+    needed = chanter.time_needed(player.shown.last_note(), beat.press)
     if edit @latest is some(recital) { recital.written.write(beat.press, Clock.now().ms(), true) }
     Speaker.send(:play(beat.press))
-    await sleep(Duration.from_ms(beat.ms))
+    await sleep(max(Duration.from_ms(beat.ms), needed))
   }
 
   wind.return_helpers()

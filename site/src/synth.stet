@@ -98,11 +98,14 @@ fn Synth.shudder(edit self, seconds: F64) -> F64 {
 
 // `step` is how far through its cycle a wave of 1 Hz would move in one sample.
 fn Synth.next_of_chanter(edit self, step: F64) -> F64 {
-  @phase += F64(@chanter.note().hertz) * step
+  hertz = F64(@chanter.note().hertz)
+  @phase += hertz * step
   is_between_cycles = @phase >= 1.0
-  if is_between_cycles { @phase -= 1.0 }
   @chanter.advance(is_between_cycles)
   note = @chanter.note()
+
+  // What's left of this sample belongs to the new cycle, so it goes at the new note's pitch.
+  if is_between_cycles { @phase = (@phase - 1.0) * F64(note.hertz) / hertz }
 
   // A chanter is boldest at the bottom of its scale, and thin at the top.
   level = chanter_level * (1.0 - 0.035 * F64(Int(note)))

@@ -202,3 +202,30 @@ test "an unhurried grace note lasts 36 ms, and at most a cycle more" {
   expect heard.map(it => it.note) == [:low_a, :high_g, :c, :d, :c]
   expect heard[1..4].all(it => lasts(it, 36.0, sample_rate) and it.ms < 38.0)
 }
+
+test "at the piper's quickest, the sound ends within a second of his last press" (
+  first: Press,
+  rest: List<Press>,
+  device: Device,
+) {
+  set_time_limit(120s)
+  phrase = [first] + rest
+  var timed = List<(Int, Press)>(), previous = Note.low_a, wait_ms = 0, count = 1
+  for i in 0..150 {
+    press = phrase[i % phrase.size]
+    timed.push((wait_ms, press))
+    wait_ms = chanter.time_needed(previous, press).ms()
+    graces = ornaments.between(previous, press.note, press.accent).graces
+    count += graces.size + 1
+    previous = press.note
+  }
+
+  expect perform(device.sample_rate, timed, 1_000).size == count
+}
+
+test "the first cycle after an octave's leap is in tune, even with few samples to a cycle" {
+  doublings = List.filled(100, (0, Press { note: :low_g, accent: :heavy }))
+  heard = perform(Device.headset.sample_rate, doublings, 8_000)
+  expect heard[1..].map(it => it.note)
+    == List.filled_by(400, i => [Note.high_g, :low_g, :d, :low_g][i % 4])
+}
