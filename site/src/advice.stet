@@ -15,6 +15,23 @@ pub table Advice | words: Str {
 
 // `has_fingered_in_vain` is whether their last note went unheard.
 pub fn about(pipe: Bag, has_fingered_in_vain: Bool, is_listening: Bool) -> Advice {
+  spec is_sounding = pipe.phase == :sounding
+  spec needs_breath = pipe.air < 4_000 and pipe.lungs is not :blowing(_)
+  spec can_tune = is_sounding and not needs_breath
+
+  // Each piece of advice is given exactly when it applies, and air comes before tuning.
+  claim (result == :strike_in) == (pipe.phase == :silent and not has_fingered_in_vain)
+  claim (result == :no_air) == (pipe.phase == :silent and has_fingered_in_vain)
+  claim (result == :filling) == (pipe.phase == :striking_in)
+  claim (result == :dying) == (pipe.phase == :groaning)
+  claim (result == :breathe) == (is_sounding and needs_breath)
+  claim (result == :squeeze) == (can_tune and pipe.pressure < 9_600)
+  claim (result == :ease) == (can_tune and pipe.pressure > 10_400)
+  claim if result is :steady | :listen { (result == :listen) == is_listening }
+
+  // Nobody is told that all's well with a bag that's empty or out of tune.
+  claim if result is :steady | :listen { pipe.air > 0 and pipe.is_steady() }
+
   // Following it never makes the tuning worse.
   claim if result == :squeeze { pipe.pressure < bag.true_pressure }
   claim if result == :ease { pipe.pressure > bag.true_pressure }
