@@ -28,7 +28,10 @@ A few things are less obvious:
 
 - The fingers start on E, so that's what sounds before your first key. It isn't in the transcript,
   since you didn't press it.
-- A key that's pressed with an empty bag makes no sound. It's still written down, faintly.
+- A key that's pressed while the pipe is silent makes no sound. It's still written down, faintly,
+  and a lesson ignores it.
+- During the groan the bag is empty, but the pipe isn't silent yet. A key sounds in the groan, so
+  it's written in black and counts in a lesson.
 - When the piper plays by himself, he has a transcript of his own. Any melody key takes over.
 - In a lesson, the tune chooses each right note's accent, unless you hold Shift.
 - Hiding the tab silences the pipe. Nothing is saved when you close it.

@@ -1,5 +1,6 @@
-import test_tabs { BrowserTab, css, open_tab, wait }
-import ./helpers { FakeSpeaker, entry, letters, play, struck_in }
+import test_tabs { BrowserTab, becomes_true, css, open_tab, wait }
+import ./helpers { FakeSpeaker, entry, letters, number_in, play, reading, struck_in }
+import ./notes { Press }
 import ./speaker { Speaker }
 
 with test_tabs, Speaker = FakeSpeaker {}
@@ -46,4 +47,35 @@ test "the score counts the slips, and the notes that were in tune" {
     == ["You played “Ode to Joy”! 15 of 30 notes were in tune, with 2 slips."]
   tab.click("Again")
   expect upcoming(tab) == "4456654"
+}
+
+test "a key in the groan is sounded, written in black and counted, until the groan is over" {
+  tab = struck_in()
+  tab.set_frame_rate(12)
+  tab.click("Learn Twinkle, Twinkle")
+  if each("stopped", "neglected") == "stopped" { tab.press("escape") }
+  expect becomes_true(15s, () => reading(tab) == "Groaning")
+  wait(1s)
+  play(tab, "2")
+  expect reading(tab) == "Groaning" and number_in(tab, ".air", "aria-valuenow") == 0.0
+  expect Speaker.cues.filter(cue => cue is :play(_))
+    == [:play(Press { note: :low_a, accent: :firm })]
+  expect entry(tab, 1) == "Grace note to Low A" and tab.count(css(".unheard")) == 0
+  expect upcoming(tab) == "2667765"
+
+  // The next note is right too, but by now there's nothing to hear.
+  expect becomes_true(2s, () => reading(tab) == "Silent")
+  play(tab, "2")
+  expect entry(tab, 2) == "Grace note to Low A, unheard" and tab.count(css(".unheard")) == 1
+  expect upcoming(tab) == "2667765"
+}
+
+test "a key counts while the pipe is still striking in" {
+  tab = open_tab("/")
+  tab.click("Learn Twinkle, Twinkle")
+  tab.press("space")
+  wait(200ms)
+  play(tab, "2")
+  expect reading(tab) == "Striking in" and entry(tab, 1) == "Grace note to Low A"
+  expect upcoming(tab) == "2667765"
 }

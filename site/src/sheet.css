@@ -30,7 +30,7 @@ header { display: flex; flex-wrap: wrap; align-items: center; gap: 4px 8px }
 .entry:hover { background: #0000000f }
 .entry[aria-current="true"] { background: #f0bb5266 }
 
-/* These were fingered while the bag was empty. */
+/* These were fingered while the pipe was silent. */
 .unheard :global(g) { opacity: 0.4 }
 
 .earlier { flex: none; align-self: center; margin-right: 8px }

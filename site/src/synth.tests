@@ -100,6 +100,18 @@ test "a collapsing bag groans far below the note, and an empty one is silent" {
   expect peak(synth.record(100ms)) == 0.0
 }
 
+test "a key is heard in the groan, but not after it" {
+  // A quarter of the way from the least pressure to none, high A has sunk to about 805 Hz.
+  var synth = sounding(:b, 4_800)
+  expect strength(synth.record(40ms), 805.0) < 0.05
+  synth.follow([:play(Press { note: :high_a, accent: :light })])
+  expect strength(synth.record(40ms), 805.0) > 0.1
+  synth.follow([:pressure(0)])
+  _ = synth.record(300ms)
+  synth.follow([:play(Press { note: :d, accent: :heavy })])
+  expect peak(synth.record(300ms)) == 0.0
+}
+
 test "the volume turns it down to nothing" {
   var synth = sounding(:e)
   synth.follow([:volume(0)])

@@ -2,7 +2,7 @@
 import ./notes { Note, Press }
 import ./ornaments { Ornament }
 
-// `is_heard` is false for a note that was fingered while the bag was empty.
+// `is_heard` is false for a note that was fingered while the pipe was silent. A groan isn't silent.
 pub data Entry { previous: Note, ornament: Ornament, press: Press, at_ms: Int, is_heard: Bool }
 
 // A pipe has no rests, so the fingers are on some note even before the first press. That's
