@@ -43,7 +43,11 @@ pub type Bag {
 
 pub fn Bag.new() -> Bag { Bag {} }
 
-pub fn Bag.is_alive(self) -> Bool { @phase is :striking_in | :sounding }
+pub fn Bag.is_alive(self) -> Bool {
+  claim result == (@air > 0)
+
+  @phase is :striking_in | :sounding
+}
 
 pub fn Bag.is_blowing(self) -> Bool { @lungs is :blowing(_) }
 
@@ -91,6 +95,14 @@ pub fn Bag.tick(edit self, squeeze: Squeeze) {
   // Air comes only from breaths, and a groan only sinks.
   claim if old @is_alive() and not @is_blowing() { @air < old @air }
   claim if old @phase == :groaning { @phase == :silent or @pressure < old @pressure }
+
+  // A groan ends in silence, and at this rate even the longest is over within three seconds.
+  claim if @phase == :groaning and old @phase == :groaning { @pressure <= old @pressure - 50 }
+  claim if old @phase == :groaning { @phase is :groaning | :silent }
+
+  // A breath that's asked for is taken once the lungs are ready, and it fills the bag.
+  claim if old @wants_breath and old @lungs == :ready and old @phase != :groaning { @is_blowing() }
+  claim if @is_blowing() and old @phase != :groaning { @air > old @air or @air == capacity }
 
   if @phase == :groaning {
     @pressure = max(@pressure - true_pressure / groan_ticks, 0)

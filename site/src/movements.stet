@@ -29,7 +29,8 @@ pub spec fn is_true_to_name(previous: Note, ornament: Ornament, next: Note) -> B
     :top_doubling => next is :high_g | :high_a and graces == [next, splitter(next)]
 
     // Low G, D and C, of which the low G may be sounding already.
-    :throw => next == :d and graces == (if previous == :low_g { [:d, :c] } else { [:low_g, :d, :c] })
+    :throw =>
+      next == :d and graces == (if previous == :low_g { [:d, :c] } else { [:low_g, :d, :c] })
 
     :grip => graces == grip_from(previous)
     :taorluath => next == :low_a and graces == grip_from(previous) + [:e]
@@ -51,7 +52,10 @@ pub spec fn suits(kind: Kind, previous: Note, next: Note, accent: Accent) -> Boo
 }
 
 spec fn suits_heavy(kind: Kind, previous: Note, next: Note) -> Bool {
-  if next == :low_a { return kind == (if previous is :b | :c | :d { Kind.taorluath } else { Kind.birl }) }
+  if next == :low_a {
+    return kind == (if previous is :b | :c | :d { Kind.taorluath } else { Kind.birl })
+  }
+
   if next == :d and previous != :d { return kind == :throw }
   if next == previous and next is :b | :c | :e | :high_a { return kind == :grip }
   kind is :doubling | :thumb_doubling | :half_doubling | :top_doubling

@@ -21,6 +21,12 @@ claim every lower: Note {
   every higher: Note { (Int(lower) < Int(higher)) == (lower.hertz < higher.hertz) }
 }
 
+// Each pitch is its just ratio to low A: 7/8, 1, 9/8, 5/4, 4/3, 3/2, 5/3, 7/4 and 2.
+claim Note.all.map(note => note.hertz)
+  == [(7, 8), (1, 1), (9, 8), (5, 4), (4, 3), (3, 2), (5, 3), (7, 4), (2, 1)].map(
+    it => 480 * it.0 / it.1
+  )
+
 // A pipe can't play louder, so it stresses a note by ornamenting it more.
 pub table Accent | label: Str {
   light          | "Light"

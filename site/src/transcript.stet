@@ -10,6 +10,11 @@ pub data Entry { previous: Note, ornament: Ornament, press: Press, at_ms: Int, i
 pub type Transcript { pub readonly opening: Note, pub readonly entries: List<Entry> }
   // Read straight through, with its grace notes, it never has the same note twice in a row.
   claim notes.are_distinct([@opening] + in_full(@entries))
+  // Each entry starts from the melody note before it, and has the ornament for that change.
+  claim every i, entry in @entries {
+    entry.previous == (if i == 0 { @opening } else { @entries[i - 1].press.note })
+      and entry.ornament == ornaments.between(entry.previous, entry.press.note, entry.press.accent)
+  }
 
 // Every note on the page, from left to right.
 spec fn in_full(entries: [Entry]) -> [Note] {
@@ -35,6 +40,7 @@ pub fn Transcript.write(edit self, press: Press, at_ms: Int, is_heard: Bool) {
   claim @entries[..old @entries.size] == old @entries and @opening == old @opening
   claim @entries.last()?.previous == old @last_note()
   claim @entries.last()?.ornament == ornaments.between(old @last_note(), press.note, press.accent)
+  claim @entries.last()?.is_heard == is_heard and @entries.last()?.at_ms == at_ms
 
   previous = @last_note()
   ornament = ornaments.between(previous, press.note, press.accent)
