@@ -4,15 +4,20 @@ import ./guide
 import ./invitation
 import ./keys
 import ./player
+import ./recital
 import ./sheet
 import ./slow_motion
 import ./speaker { Speaker, WebAudio }
 import ./stage
+import ./transcript { Transcript }
 import ./tune_list
 import ./volume
 import ./wind
 
 with Speaker = WebAudio {}
+
+// Nothing writes a note down but a key, or the piper in a recital.
+claim never uses Transcript.write except [player.press, recital.perform]
 
 const squeeze_a_key = 5
 

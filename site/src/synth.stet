@@ -53,6 +53,10 @@ pub fn Synth.new(sample_rate: F64, note: Note) -> Synth {
 }
 
 pub fn Synth.follow(edit self, cues: [Cue]) {
+  // Every press goes into the line of notes, once.
+  claim Chanter.play.calls.size == cues.count(cue => cue is :play(_))
+  claim before Chanter.play(_, press) { cues.has(:play(press)) }
+
   for cue in cues {
     match cue {
       :play(press) => @chanter.play(press)
