@@ -48,6 +48,24 @@ test "notes are drawn on their own lines and spaces" {
   expect tab.attribute(css(".melody ellipse"), "cy") == "55"
 }
 
+test "the scale climbs the staff, and only high A needs a ledger line" {
+  tab = open_tab("/")
+  play(tab, "123456789")
+  heads = List.filled_by(9, i => tab.attribute(css("#entry-{i} .melody ellipse"), "cy") else "")
+  expect heads == ["70", "65", "60", "55", "50", "45", "40", "35", "30"]
+
+  // Each note has a stem, and the last has a line through its head as well.
+  strokes = List.filled_by(9, i => tab.count(css("#entry-{i} .melody path")))
+  expect strokes == [1, 1, 1, 1, 1, 1, 1, 1, 2]
+}
+
+test "Shift makes a click heavy too" {
+  tab = struck_in()
+  tab.key_down("shift")
+  tab.click("Play D")
+  expect entry(tab, 1) == "Throw to D"
+}
+
 test "removing the ornaments leaves what was pressed, and they can be put back" {
   tab = struck_in()
   tab.click("Heavy")

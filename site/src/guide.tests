@@ -29,6 +29,25 @@ test "the tune gives each note its accent" {
     and entry(tab, 4) == "D"
 }
 
+test "Shift overrules the tune's accent, and a wrong note has the player's own" {
+  tab = struck_in()
+  tab.click("Light")
+  tab.click("Learn Amazing Grace")
+  tab.press("shift+s")
+  play(tab, "4")
+  expect entry(tab, 1) == "Birl to Low A" and entry(tab, 2) == "C"
+}
+
+test "choosing a lesson stops the piper" {
+  tab = open_tab("/")
+  tab.click("Listen to Ode to Joy")
+  wait(1500ms)
+  heard = letters(tab)
+  tab.click("Learn Ode to Joy")
+  wait(1s)
+  expect heard != "" and letters(tab) == heard and reading(tab) == "Groaning"
+}
+
 test "notes with no air behind them don't count" {
   tab = open_tab("/")
   tab.click("Learn Twinkle, Twinkle")

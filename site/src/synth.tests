@@ -112,6 +112,25 @@ test "a key is heard in the groan, but not after it" {
   expect peak(synth.record(300ms)) == 0.0
 }
 
+test "half the volume is a quarter of the level" {
+  var half = sounding(:e)
+  half.follow([:volume(50)])
+  _ = half.record(2ms)
+  full = sounding(:e).record(102ms)[96..].map(sample => sample / 4.0)
+  expect peak(half.record(100ms)).is_near(peak(full), 0.001)
+}
+
+test "the two tenor drones swell and fade against each other, every four seconds" {
+  var synth = sounding(:f)
+  levels = List.filled_by(9, _ => strength(synth.record(500ms), 240.0))
+  expect levels[3] < levels[0] / 2.0 and levels[7] > 2.0 * levels[3]
+}
+
+test "the drones sink in the groan too" {
+  // At half the least pressure they're 567 cents flat, which takes the bass from 120 Hz to 86.
+  expect 84 <= loudest_hertz(sounding(:f, 3_200).record(300ms), 60, 130) <= 88
+}
+
 test "the volume turns it down to nothing" {
   var synth = sounding(:e)
   synth.follow([:volume(0)])

@@ -103,3 +103,24 @@ test "the arrow keys leave the arm alone while they're setting the volume" {
   tab.press_in("Volume", "right")
   expect tab.value("Arm") == "40" and tab.value("Volume") == "65"
 }
+
+test "holding Space down is one breath" {
+  tab = open_tab("/")
+  tab.key_down("space")
+  for _ in 0..8 {
+    wait(500ms)
+    tab.key_repeat("space")
+  }
+
+  // A second breath would have filled it.
+  expect 63.0 < air(tab) < 73.0
+}
+
+test "a page that stalls doesn't let the bag die unseen" {
+  tab = struck_in()
+  tab.set_frame_rate(1)
+  wait(20s)
+
+  // Twenty frames count as two seconds, which use 16% of the air.
+  expect 60.0 < air(tab) < 68.0
+}
