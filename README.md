@@ -34,48 +34,108 @@ A few things are less obvious:
   it's written in black and counts in a lesson.
 - When the piper plays by himself, he has a transcript of his own. Any melody key takes over.
 - In a lesson, the tune chooses each right note's accent, unless you hold Shift.
+- When notes come faster than they can be played, they queue and hurry, down to 12 ms each.
 - Hiding the tab silences the pipe. Nothing is saved when you close it.
 - The ornaments are the traditional movements, but they're chosen by a small table, and a piper
   would often choose otherwise.
 
+## The ornaments
+
+A *flick* is one finger lifted for a note above its neighbors, and a *dip* is a note below them.
+
+| Ornament | What it is | When it's played |
+|-|-|-|
+| Grace note | A flick of D, E or high G | On a firm note, unless either note is high G or high A. On a light repeat of low G or low A |
+| Thumb grace note | A flick of high A | On a firm note to or from high G, unless the other is high A |
+| Strike | A dip: to low G from B, C or D, to low A from E, and otherwise by one note | On any other light repeat, and a firm repeat of high A |
+| Birl | Low A dips twice to low G. From another note it first reaches low A, by a high G flick if that fits | On a heavy low A, but for the next row |
+| Taorluath | A grip, and then an E flick | On a heavy low A after B, C or D |
+| Grip | Low G, split by a D flick, or by B when coming from D | On a heavy repeat of B, C, E or high A |
+| Throw | Low G unless it's sounding already, then D and C | On a heavy D after another note |
+| Doubling | A high G flick, the new note, and a flick that splits it: D under D, or else the note above | On any other heavy note |
+
+After high G a doubling begins with the thumb, and after high A it's a half doubling, with no first
+flick. High G and high A are themselves doubled by a dip, with no flick before it, except that a
+repeated high G has the thumb's. Every other change of note is plain.
+
 ## The rules, and how they're checked
+
+    stet prove --thorough
+    stet test --thorough --scripts    # the script needs Python 3 and Chromium
+
+### The four main rules
 
 **Two equal melody notes always have a different note between them.** This is proved of the
 ornament for every pair of notes and every accent, of every transcript, and of the line of notes
-that the synthesizer has still to play. That line is proved never to skip a note, however fast you
-press. That it keeps moving, and that the grace notes can be heard in the samples, is only tested.
+that the synthesizer has still to play.
 
 **The pipe sounds one note at a time,** over its drones. The chanter holds a single note and has a
 single oscillator. A test measures the samples to see that nothing is left of the previous note.
 
 **Ornaments use only the nine notes.** They're made of the same type as the melody, which has nine
-cases. Each note's pitch is tested. Uneven pressure bends grace notes and melody alike.
+cases. It's proved that the table of pitches is the just scale on 480 Hz. That the samples have
+those pitches is only tested. Uneven pressure bends grace notes and melody alike.
 
 **Removing the ornaments leaves exactly what was pressed.** It's proved that writing a press adds
-just that press to the melody, and changes nothing before it. That each key is written once, and
-that the staff draws what's written, is only tested.
+just that press to the melody and changes nothing before it, and the compiler checks that only a
+key or a recital writes one. That each key is written once, and that the staff draws what's written,
+is only tested.
 
-These are proved too:
+### The sound
 
-- Whatever the arm does, a sounding bag keeps its least working pressure until it's empty, and
-  then it groans. Between breaths it always loses air. How all that sounds is only tested.
-- The slow motion's steps are the transcript's notes in order, and in each fingering the highest
-  open hole is the one for that note. Their drawings are only tested.
-- A lesson moves on for the right note, and for no other.
+**No note is skipped, or too short to hear,** however fast you press. It's proved that each press
+that reaches the synthesizer joins the line with its ornament, and that the line is stepped once for
+each sample. In those steps it's proved that:
+
+- Notes leave the line one at a time, in order.
+- Each lasts at least 12 ms, and at least 36 ms if fewer than seven are waiting when it ends.
+- One that has lasted 60 ms gives way to the next at the end of its cycle. With 28 waiting, 12 ms is
+  enough.
+
+The proof stops at the oscillator, which works in floats. That it's given the device's sample rate,
+finishes its cycles and plays the line's note is only tested, by naming every cycle in the samples
+of generated playing, at five rates from 16 to 192 kHz.
+
+**The piper doesn't run ahead of the sound.** He allows 20 ms for each note and grace note, even if
+a link asks for less. It's only tested that the sound then ends within a second of him. Nothing holds
+your own keys back, so above some 70 notes and grace notes a second, the sound falls behind.
+
+**The sound comes out.** This is only tested. test/speaker.py plays the built page in Chromium, and
+records what's sent to the speaker. It hears the nine notes, three ornaments, the bass drone, the
+volume, a bend, a key in the groan and the silence after it, and all 800 notes of a link with 200
+birls at 192 kHz. No test can say whether the tone is good.
+
+### The rest
+
+These are proved:
+
+- Each of the 243 changes of note gets an ornament that fits the table above, which movements.stet
+  states. Which of the three flicks a grace note uses is only tested, as are the captions' names. No
+  piper has checked the table.
+- Every finger of every fingering is where the closed fingering has it, and a flick lifts one more
+  finger than the note after it. The slow motion's steps are the entry's notes, in order. Their
+  drawings are only tested.
+- Whatever the arm does, a sounding bag keeps its least working pressure until it's empty, and then
+  it groans, for under three seconds. Between breaths it always loses air, and during one it gains
+  until it's full. How all that sounds, and the clock that drives it, are only tested.
+- Each piece of advice is given in just the state of the bag that it's about, and air comes before
+  tuning. Its words, and whether the page knows that you're listening or that your last note was
+  silent, are only tested.
+- A lesson moves on for the right note and no other, and counts every other note as a slip until
+  the tune ends. That it hears the notes that sound, including those in the groan, and no others, is
+  only tested.
 
 The gauges, the gestures, the recitals and the links are only tested. So is the agreement between
 what's shown and what's sent to the synthesizer, over generated sessions.
 
-    stet prove --thorough
-    stet test --thorough --scripts
-
 ## The code
 
-It's all in site/src, with each file's tests and styles beside it.
+It's all in site/src, with each file's tests and styles beside it. The script that listens to
+the built page is in test/.
 
 | Part | Files |
 |-|-|
-| The rules | notes, ornaments, transcript, chanter, bag, fingering, steps, advice, lesson |
+| The rules | notes, ornaments, movements, transcript, chanter, bag, fingering, steps, advice, lesson |
 | Tunes and links | notation, tunes, sharing |
 | The sound | synth, reed, tuning, and speaker, which takes it to the browser |
 | The page's state | player, wind, recital, study |
