@@ -83,18 +83,19 @@ is only tested.
 
 ### The sound
 
-**No note is skipped, or too short to hear,** however fast you press. It's proved that each press
-that reaches the synthesizer joins the line with its ornament, and that the line is stepped once for
-each sample. In those steps it's proved that:
+**No note is skipped, or too short to hear,** however fast you press. It's proved that a press adds
+its ornament and its note to the end of the line, that the synthesizer adds as many presses as it's
+sent, and that the line is stepped once for each sample. The last two assume that Stet's runtime
+makes no such calls of its own. Of those steps, it's proved that:
 
 - Notes leave the line one at a time, in order.
 - Each lasts at least 12 ms, and at least 36 ms if fewer than seven are waiting when it ends.
 - One that has lasted 60 ms gives way to the next at the end of its cycle. With 28 waiting, 12 ms is
   enough.
 
-The proof stops at the oscillator, which works in floats. That it's given the device's sample rate,
-finishes its cycles and plays the line's note is only tested, by naming every cycle in the samples
-of generated playing, at five rates from 16 to 192 kHz.
+The proof stops at the oscillator, which works in floats. That it has the device's sample rate,
+finishes its cycles and plays the line's note, and that cues are followed in order, is only tested.
+Those tests name every cycle in the samples of generated playing, at five rates from 16 to 192 kHz.
 
 **The piper doesn't run ahead of the sound.** He allows 20 ms for each note and grace note, even if
 a link asks for less. It's only tested that the sound then ends within a second of him. Nothing holds
