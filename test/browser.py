@@ -1,4 +1,4 @@
-"""Opens the built site in Chromium, with a microphone on its sound. speaker.py uses this."""
+"""Opens the built site in Chromium, with a microphone on its sound. The scripts use this."""
 import array
 import base64
 import contextlib
