@@ -22,6 +22,7 @@ window.AudioContext = class extends AudioContext {
   #output = this.createGain()
   constructor(options) {
     super({ ...options, sampleRate: %d })
+    window.audio = this
     this.audioWorklet.addModule("/recorder.js").then(() => {
       const recorder = new AudioWorkletNode(this, "recorder")
       recorder.port.onmessage = message => recorded.push(message.data)
@@ -124,6 +125,10 @@ class Tab:
           slider.value = {value}
           slider.dispatchEvent(new Event("input", {{ bubbles: true }}))
         }}""")
+
+    def hide(self):
+        self.call("Target.activateTarget", **self.call("Target.createTarget", url="about:blank"))
+        self.wait_until("the tab to be hidden", lambda: self.run("document.hidden"))
 
     def record(self, seconds):
         """Gives all the sound since the last call, once there's at least this much of it."""
