@@ -56,6 +56,10 @@ view Page() {
       <p class="alert warning" role="alert">
         "This browser won't make the sound here. It needs Web Audio, and an https address."
       </p>
+    } else if speaker.is_paused {
+      <p class="alert warning" role="alert">
+        "The browser has paused the sound. Take a breath to try again."
+      </p>
     }
     <invitation.Invitation/>
     <div class="instrument">

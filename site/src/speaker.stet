@@ -18,7 +18,12 @@ pub WebAudio is Speaker {
   fn send(self, cue: Cue) { enqueue(cue) }
 }
 
+// There's no synthesizer, and there never will be.
 pub var is_unavailable = false
+
+// The browser wouldn't resume the sound, but may next time. The synthesizer still gets its cues, so
+// that it doesn't come back stuck on an old note.
+pub var is_paused = false
 
 var audio: AudioContext? = none
 var unsent: List<Cue> = []
@@ -37,7 +42,12 @@ fn open_audio() {
 action resume(context: AudioContext) {
   restart if running
 
-  await context.resume() catch _ { @is_unavailable = true }
+  await context.resume() catch _ {
+    @is_paused = true
+    return
+  }
+
+  @is_paused = false
 }
 
 fn enqueue(cue: Cue) {
