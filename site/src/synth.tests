@@ -260,3 +260,20 @@ test "the first cycle after an octave's leap is in tune, even with few samples t
   expect heard[1..].map(it => it.note)
     == List.filled_by(400, i => [Note.high_g, :low_g, :d, :low_g][i % 4])
 }
+
+// Brings a silent pipe straight up to pitch, with the drones stopped, and names what it plays.
+fn Synth.notes_after_breath(edit self) -> List<Note> {
+  var samples = List<F32>()
+  @drones.clear()
+  @gliding_pressure = F64(bag.true_pressure)
+  @follow([:pressure(bag.true_pressure)])
+  @record_until(edit samples, rate / 4.0)
+  notes_in(samples[128..], rate).map(it => it.note)
+}
+
+test "keys that were mashed in silence don't sound when the next breath comes" {
+  var synth = Synth(rate, :e)
+  synth.follow(List.filled(100, Cue.play(Press { note: :low_a, accent: :heavy })))
+  _ = synth.record(500ms)
+  expect synth.notes_after_breath() == [:low_a]
+}
