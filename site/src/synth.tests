@@ -277,3 +277,18 @@ test "keys that were mashed in silence don't sound when the next breath comes" {
   _ = synth.record(500ms)
   expect synth.notes_after_breath() == [:low_a]
 }
+
+// The presses are repeated, to leave a line that's longer than the silence.
+test "whatever was played before or during a silence, the pipe comes back on the last key alone" (
+  before: List<Press>,
+  during: List<Press>,
+) {
+  set_time_limit(120s)
+  var synth = sounding(:e)
+  for _ in 0..20 { synth.follow(before.map(press => Cue.play(press))) }
+  synth.follow([:pressure(0)])
+  _ = synth.record(250ms)
+  synth.follow(during.map(press => Cue.play(press)))
+  expect peak(synth.record(2ms)) == 0.0
+  expect synth.notes_after_breath() == [(before + during).last()?.note else :e]
+}
