@@ -28,8 +28,8 @@ A few things are less obvious:
 
 - The fingers start on E, so that's what sounds before your first key. It isn't in the transcript,
   since you didn't press it.
-- A key that's pressed while the pipe is silent makes no sound. It's still written down, faintly,
-  and a lesson ignores it.
+- A key that's pressed while the pipe is silent makes no sound, though the next breath begins on
+  its note. It's still written down, faintly, and a lesson ignores it.
 - During the groan the bag is empty, but the pipe isn't silent yet. A key sounds in the groan, so
   it's written in black and counts in a lesson.
 - When the piper plays by himself, he has a transcript of his own. Any melody key takes over.
@@ -61,7 +61,7 @@ repeated high G has the thumb's. Every other change of note is plain.
 ## The rules, and how they're checked
 
     stet prove --thorough
-    stet test --thorough --scripts    # the script needs Python 3 and Chromium
+    stet test --thorough --scripts    # the scripts need Python 3 and Chromium
 
 ### The four main rules
 
@@ -83,10 +83,11 @@ is only tested.
 
 ### The sound
 
-**No note is skipped, or too short to hear,** however fast you press. It's proved that a press adds
-its ornament and its note to the end of the line, that the synthesizer adds as many presses as it's
-sent, and that the line is stepped once for each sample. The last two assume that Stet's runtime
-makes no such calls of its own. Of those steps, it's proved that:
+**While the pipe sounds, no note is skipped, or too short to hear,** however fast you press. It's
+proved that a press adds its ornament and its note to the end of the line, that the synthesizer adds
+as many presses as it's sent, that the line is stepped once for each sample, and that it leaps to its
+last note just when the reeds have no pressure. The last three assume that Stet's runtime makes no
+such calls of its own. Of those steps, it's proved that:
 
 - Notes leave the line one at a time, in order.
 - Each lasts at least 12 ms, and at least 36 ms if fewer than seven are waiting when it ends.
@@ -104,7 +105,8 @@ your own keys back, so above some 70 notes and grace notes a second, the sound f
 **The sound comes out.** This is only tested. test/speaker.py plays the built page in Chromium, and
 records what's sent to the speaker. It hears the nine notes, three ornaments, the bass drone, the
 volume, a bend, a key in the groan and the silence after it, and all 800 notes of a link with 200
-birls at 192 kHz. No test can say whether the tone is good.
+birls at 192 kHz. test/interruptions.py suspends the sound as a phone call would, and hears that the
+next breath brings back a pipe that obeys. No test can say whether the tone is good.
 
 ### The rest
 
@@ -131,8 +133,8 @@ what's shown and what's sent to the synthesizer, over generated sessions.
 
 ## The code
 
-It's all in site/src, with each file's tests and styles beside it. The script that listens to
-the built page is in test/.
+It's all in site/src, with each file's tests and styles beside it. The scripts that listen to
+the built page are in test/.
 
 | Part | Files |
 |-|-|

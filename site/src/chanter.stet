@@ -78,6 +78,13 @@ pub fn Chanter.rest_on(edit self, note: Note) {
   if @last_note() != note { @waiting.push(Tone { note, ms: grace_ms }) }
 }
 
+// Goes straight to the end of the line, which is only right while nothing can be heard.
+pub fn Chanter.catch_up(edit self) {
+  claim @line() == [old @last_note()] and @sample_rate == old @sample_rate
+
+  self = Chanter(@sample_rate, @last_note())
+}
+
 // Lets one sample pass. The note can only change between two cycles of its wave, where that won't
 // click.
 pub fn Chanter.advance(edit self, is_between_cycles: Bool) {

@@ -70,11 +70,15 @@ pub fn Synth.follow(edit self, cues: [Cue]) {
 }
 
 pub fn Synth.fill(edit self, edit block: [F32]) {
-  // The line of notes moves with the samples, and only with them.
+  // The line of notes moves with the samples, and leaps ahead just when there's no pressure.
   claim Chanter.advance.calls.size == block.size
+  claim (Chanter.catch_up called) == (Synth.glide returned 0)
 
   seconds = F64(block.size) / @sample_rate
   pressure = @glide(seconds)
+
+  // Notes that are left over from a silence mustn't play by themselves after the next breath.
+  if pressure == 0 { @chanter.catch_up() }
   shudder = @shudder(seconds) * tuning.collapse(pressure)
   chanter_step = tuning.ratio(tuning.chanter_cents(pressure) + shudder) / @sample_rate
   drone_step = tuning.ratio(tuning.drone_cents(pressure) - shudder) / @sample_rate
