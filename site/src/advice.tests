@@ -1,4 +1,4 @@
-import test_tabs { becomes_true, open_tab, wait }
+import test_tabs { becomes_true, css, open_tab, wait }
 import ./helpers { FakeSpeaker, advice, play }
 import ./speaker { Speaker }
 
@@ -37,4 +37,25 @@ test "a player who does just what they're told, half a second late, is in tune m
   }
 
   expect steady_ticks > 3_000
+}
+
+test "someone who's listening to the piper is never told to breathe or squeeze"
+    with test_tabs, Speaker = FakeSpeaker {} {
+  set_time_limit(120s)
+  tab = open_tab("/")
+  tab.set_frame_rate(12)
+  tab.click("Listen to Amazing Grace")
+
+  // These are the seconds in which he strikes in, and first tops up. Each tick gets a frame.
+  wait(each(100ms, 6800ms))
+  tab.set_frame_rate(100)
+  var is_seen_blowing = false
+  for _ in 0..100 {
+    wait(10ms)
+    expect advice(tab) is not "The bag's running low. Breathe!" | "That's flat. Squeeze harder."
+    expect tab.count(css(".gauges .wanted, .air.low")) == 0
+    if tab.count(css(".puffed")) == 1 { is_seen_blowing = true }
+  }
+
+  expect is_seen_blowing and advice(tab) == "Listen! Or play a key to take over."
 }
