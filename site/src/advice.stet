@@ -1,5 +1,5 @@
 // What a teacher would say about the bag just now.
-import ./bag { Bag }
+import ./bag { Bag, Helpers }
 
 pub table Advice | words: Str {
   strike_in      | "Take a breath to fill the bag."
@@ -14,7 +14,12 @@ pub table Advice | words: Str {
 }
 
 // `has_fingered_in_vain` is whether their last note went unheard.
-pub fn about(pipe: Bag, has_fingered_in_vain: Bool, is_listening: Bool) -> Advice {
+pub fn about(
+  pipe: Bag,
+  helpers: Helpers,
+  has_fingered_in_vain: Bool,
+  is_listening: Bool,
+) -> Advice {
   spec is_sounding = pipe.phase == :sounding
   spec needs_breath = pipe.air < 4_000 and pipe.lungs is not :blowing(_)
   spec can_tune = is_sounding and not needs_breath
@@ -31,6 +36,10 @@ pub fn about(pipe: Bag, has_fingered_in_vain: Bool, is_listening: Bool) -> Advic
 
   // Nobody is told that all's well with a bag that's empty or out of tune.
   claim if result is :steady | :listen { pipe.air > 0 and pipe.is_steady() }
+
+  // Nobody is told to do a job that's being done for them.
+  claim if helpers.breath { result != :breathe }
+  claim if helpers.arm { result is not :squeeze | :ease }
 
   // Following it never makes the tuning worse.
   claim if result == :squeeze { pipe.pressure < bag.true_pressure }

@@ -29,6 +29,9 @@ pub type Pressure = Int where 0 <= it <= most_pressure
 pub type Phase = silent | striking_in | sounding | groaning
 pub type Lungs = ready | blowing(ticks_left: Int) | inhaling(ticks_left: Int)
 
+// The jobs that are being done for the player.
+pub data Helpers { arm: Bool = false, breath: Bool = false }
+
 pub type Bag {
   pub readonly phase: Phase = :silent,
   pub readonly air: Air = 0,

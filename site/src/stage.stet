@@ -39,6 +39,7 @@ fn end_drag(event: PointerEvent) {
 pub view Stage() {
   live tip = advice.about(
     wind.pipe,
+    wind.helpers,
     player.shown.entries.last()?.is_heard == false,
     recital.playing is not none,
   )

@@ -1,5 +1,5 @@
 // The bag as time passes, with the player's breaths and arm, and the help that they've asked for.
-import ./bag { Bag, Pressure, Squeeze }
+import ./bag { Bag, Helpers, Pressure, Squeeze }
 import ./speaker { Speaker }
 
 // The trace has the last four seconds of pressure.
@@ -8,8 +8,6 @@ const ticks_a_trace_point = 4
 
 // After a stall, the bag catches up by no more than this, so that it can't die unseen.
 const longest_frame_ms = 100.0
-
-pub data Helpers { arm: Bool = false, breath: Bool = false }
 
 pub var pipe = Bag()
 pub var squeeze: Squeeze = 40
