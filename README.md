@@ -121,8 +121,9 @@ These are proved:
 - Whatever the arm does, a sounding bag keeps its least working pressure until it's empty, and then
   it groans, for under three seconds. Between breaths it always loses air, and during one it gains
   until it's full. How all that sounds, and the clock that drives it, are only tested.
-- Each piece of advice is given in just the state of the bag that it's about, and air comes before
-  tuning. Its words, and whether the page knows that you're listening or that your last note was
+- Each piece of advice is given in just the state of the bag that it's about, air comes before
+  tuning, and you're never told to top up or squeeze while a helper has that job. Its words, and
+  whether the page knows which helpers are on, that you're listening or that your last note was
   silent, are only tested.
 - A lesson moves on for the right note and no other, and counts every other note as a slip until
   the tune ends. That it hears the notes that sound, including those in the groan, and no others, is

@@ -8,6 +8,7 @@ pub table Advice | words: Str {
   breathe        | "The bag's running low. Breathe!"
   squeeze        | "That's flat. Squeeze harder."
   ease           | "That's sharp. Ease off."
+  settling       | "Finding the pitch…"
   steady         | "Steady! Now play."
   listen         | "Listen! Or play a key to take over."
   dying          | "The bag's empty. Urrrrgh…"
@@ -21,7 +22,7 @@ pub fn about(
   is_listening: Bool,
 ) -> Advice {
   spec is_sounding = pipe.phase == :sounding
-  spec needs_breath = pipe.air < 4_000 and pipe.lungs is not :blowing(_)
+  spec needs_breath = pipe.air < 4_000 and pipe.lungs is not :blowing(_) and not helpers.breath
   spec can_tune = is_sounding and not needs_breath
 
   // Each piece of advice is given exactly when it applies, and air comes before tuning.
@@ -30,8 +31,9 @@ pub fn about(
   claim (result == :filling) == (pipe.phase == :striking_in)
   claim (result == :dying) == (pipe.phase == :groaning)
   claim (result == :breathe) == (is_sounding and needs_breath)
-  claim (result == :squeeze) == (can_tune and pipe.pressure < 9_600)
-  claim (result == :ease) == (can_tune and pipe.pressure > 10_400)
+  claim (result == :squeeze) == (can_tune and not helpers.arm and pipe.pressure < 9_600)
+  claim (result == :ease) == (can_tune and not helpers.arm and pipe.pressure > 10_400)
+  claim (result == :settling) == (can_tune and helpers.arm and not 9_600 <= pipe.pressure <= 10_400)
   claim if result is :steady | :listen { (result == :listen) == is_listening }
 
   // Nobody is told that all's well with a bag that's empty or out of tune.
@@ -49,8 +51,9 @@ pub fn about(
     :silent => if has_fingered_in_vain { :no_air } else { :strike_in }
     :striking_in => :filling
     :groaning => :dying
-    :sounding if pipe.is_low() => :breathe
+    :sounding if pipe.needs_breath(helpers) => :breathe
     :sounding if pipe.is_steady() => if is_listening { :listen } else { :steady }
+    :sounding if helpers.arm => :settling
     :sounding => if pipe.pressure < bag.true_pressure { :squeeze } else { :ease }
   }
 }

@@ -61,6 +61,9 @@ pub fn Bag.is_low(self) -> Bool {
   @is_alive() and not @is_blowing() and @air < capacity * 2 / 5
 }
 
+// Whether it's up to the player to breathe now.
+pub fn Bag.needs_breath(self, helpers: Helpers) -> Bool { @is_low() and not helpers.breath }
+
 // Where a good piper's arm would be.
 pub fn Bag.ideal_squeeze(self) -> Squeeze {
   // However full the bag is, some squeeze puts the pipe in tune.

@@ -47,7 +47,7 @@ pub view Gauges() {
     <div class="buttons">
       <button
         class="primary"
-        class.wanted={wind.pipe.is_low() or wind.pipe.phase == :silent}
+        class.wanted={wind.pipe.needs_breath(wind.helpers) or wind.pipe.phase == :silent}
         aria-label="Breathe"
         on.click={player.breathe()}
       >
@@ -94,7 +94,7 @@ view AirGauge() {
     <span>"Air"</span>
     <div
       class="air"
-      class.low={wind.pipe.is_low()}
+      class.low={wind.pipe.needs_breath(wind.helpers)}
       role="meter"
       aria-label="Air"
       aria-valuenow={@percent}
