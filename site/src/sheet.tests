@@ -1,5 +1,6 @@
-import test_tabs { open_tab }
-import ./helpers { letters, play }
+import test_tabs { BrowserTab, css, open_tab }
+import ./helpers { entry, letters, play }
+import ./notes { Press }
 
 // These have the real speaker, since a page that's being reloaded can't reach a test's fake.
 with test_tabs
@@ -18,4 +19,50 @@ test "a tune outlasts a reload" {
   play(tab, "234")
   tab.reload()
   expect letters(tab) == "ABC"
+}
+
+type Mishap = reload | hide | second_tab | clear_and_undo | clear_play_and_undo(Press)
+
+fn strike(tab: BrowserTab, press: Press) {
+  tab.click(press.accent.label)
+  tab.click("Play {press.note.label}")
+}
+
+// Each entry's ornament, its note and whether it was heard.
+fn read_out(tab: BrowserTab) -> List<Text> {
+  List.filled_by(tab.count(css(".entry")), i => entry(tab, i + 1))
+}
+
+test "after any mishaps, the transcript is the same as one that had none" (
+  turns: List<(Press, Mishap)>,
+) {
+  set_time_limit(120s)
+  tab = open_tab("/")
+  untroubled = open_tab("/", browser: "other")
+  for (press, mishap) in turns[..min(turns.size, 3)] {
+    for it in [tab, untroubled] { strike(it, press) }
+    match mishap {
+      :reload => tab.reload()
+      :hide => {
+        tab.hide()
+        tab.show()
+      }
+      :second_tab => {
+        second = open_tab("/")
+        play(second, "9")
+        second.close()
+      }
+      :clear_and_undo => {
+        tab.click("Clear")
+        tab.click("Undo")
+      }
+      :clear_play_and_undo(later) => {
+        tab.click("Clear")
+        for it in [tab, untroubled] { strike(it, later) }
+        tab.click("Undo")
+      }
+    }
+
+    expect read_out(tab) == read_out(untroubled)
+  }
 }
