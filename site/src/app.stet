@@ -16,8 +16,8 @@ import ./wind
 
 with Speaker = WebAudio {}
 
-// Nothing writes a note down but a key, or the piper in a recital.
-claim never uses Transcript.write except [player.press, recital.perform]
+// Nothing writes a new note down but a key, or the piper in a recital. Undo writes old ones again.
+claim never uses Transcript.write except [player.press, recital.perform, player.clear]
 
 const squeeze_a_key = 5
 

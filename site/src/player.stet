@@ -1,4 +1,5 @@
 // The player's fingers: what they press, and the transcript of it.
+import widgets/toasts
 import ./lesson { Lesson }
 import ./notes { Accent, Note, Press }
 import ./recital
@@ -53,5 +54,13 @@ pub fn stop() {
   wind.let_out()
 }
 
-// The fingers stay where they are, so the next ornament still suits the note that's sounding.
-pub fn clear() { @written = Transcript(@written.last_note()) }
+// The fingers stay where they are, so the next ornament still suits the note that's sounding. For
+// the same reason, Undo can put the old notes back in front of any that have been played since.
+pub action clear() {
+  restart if running
+
+  cleared = replace(edit @written, Transcript(@written.last_note()))
+  if await toasts.show_with_button("Cleared your transcript.", "Undo") {
+    @written = Transcript.rewritten(cleared.opening, cleared.strokes() + @written.strokes())
+  }
+}

@@ -16,6 +16,9 @@ pub type Transcript { pub readonly opening: Note, pub readonly entries: List<Ent
       and entry.ornament == ornaments.between(entry.previous, entry.press.note, entry.press.accent)
   }
 
+// An entry without its ornament, which can always be worked out again.
+pub data Stroke { press: Press, at_ms: Int, is_heard: Bool }
+
 // Every note on the page, from left to right.
 spec fn in_full(entries: [Entry]) -> [Note] {
   entries.flat_map(entry => entry.ornament.graces + [entry.press.note])
@@ -28,6 +31,21 @@ pub fn Transcript.new(opening: Note) -> Transcript {
   claim result.entries.is_empty() and result.opening == opening
 
   Transcript { opening, entries: [] }
+}
+
+// Writes out again what was played before.
+pub fn Transcript.rewritten(opening: Note, strokes: [Stroke]) -> Transcript {
+  claim result.opening == opening and result.strokes() == strokes
+
+  var written = Transcript(opening)
+  for stroke in strokes { written.write(stroke.press, stroke.at_ms, stroke.is_heard) }
+  written
+}
+
+pub fn Transcript.strokes(self) -> List<Stroke> {
+  claim result.map(stroke => stroke.press) == without_ornaments(@entries)
+
+  @entries.map(it => Stroke { press: it.press, at_ms: it.at_ms, is_heard: it.is_heard })
 }
 
 // The note that the fingers are on now.
