@@ -35,7 +35,9 @@ A few things are less obvious:
 - When the piper plays by himself, he has a transcript of his own. Any melody key takes over.
 - In a lesson, the tune chooses each right note's accent, unless you hold Shift.
 - When notes come faster than they can be played, they queue and hurry, down to 12 ms each.
-- Hiding the tab silences the pipe. Nothing is saved when you close it.
+- Hiding the tab silences the pipe.
+- Your transcript outlasts a reload, but not the closing of its tab, so **Share** a tune to keep it.
+  The latest **Clear** can be undone for ten seconds, which keeps any notes that you've played since.
 - The ornaments are the traditional movements, but they're chosen by a small table, and a piper
   would often choose otherwise.
 
@@ -140,7 +142,7 @@ the built page are in test/.
 | Part | Files |
 |-|-|
 | The rules | notes, ornaments, movements, transcript, chanter, bag, fingering, steps, advice, lesson |
-| Tunes and links | notation, tunes, sharing |
+| Tunes, links and saving | notation, tunes, sharing, keeping |
 | The sound | synth, reed, tuning, and speaker, which takes it to the browser |
 | The page's state | player, wind, recital, study |
 | The views | app, and the rest |

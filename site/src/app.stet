@@ -13,11 +13,13 @@ import ./transcript { Transcript }
 import ./tune_list
 import ./volume
 import ./wind
+import ./keeping
 
 with Speaker = WebAudio {}
 
-// Nothing writes a new note down but a key, or the piper in a recital. Undo writes old ones again.
-claim never uses Transcript.write except [player.press, recital.perform, player.clear]
+// Nothing writes a new note down but a key, or the piper in a recital. Undo and a reload write old
+// ones again.
+claim never uses Transcript.write except [player.press, recital.perform, player.clear, keeping.load]
 
 const squeeze_a_key = 5
 

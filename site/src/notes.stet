@@ -1,6 +1,7 @@
 // The nine notes of a Highland bagpipe's chanter, from lowest to highest. There's no case for a
 // rest, and none for a tenth note, so no other part of the page can ask for either.
-//
+import json { Json }
+
 // The scale is in just intonation over a low A of 480 Hz, which is why each note locks with the
 // drones, and why a small bend is so easy to hear.
 pub table Note | label: Str | letter: Str | hertz: Int {
@@ -36,6 +37,10 @@ pub table Accent | label: Str {
 
 // One press of a melody key.
 pub data Press { note: Note, accent: Accent }
+
+Note is Json
+Accent is Json
+Press is Json
 
 // Whether the ear could tell each of these notes from the one before it.
 pub spec fn are_distinct(notes: [Note]) -> Bool {

@@ -1,5 +1,6 @@
 // The player's fingers: what they press, and the transcript of it.
 import widgets/toasts
+import ./keeping
 import ./lesson { Lesson }
 import ./notes { Accent, Note, Press }
 import ./recital
@@ -9,14 +10,28 @@ import ./tunes { Tune }
 import ./volume
 import ./wind
 
-// Pipers strike in on E.
-pub var written = Transcript(:e)
+pub var written = keeping.load()
 pub var accent = Accent.firm
 pub var lesson: Lesson? = none
 
 // The transcript of whoever played last, which ends on the note that the fingers are on.
 pub live shown = recital.latest?.written else @written
 pub live wanted: Press? = @lesson?.next()?.press
+
+// Saving a long transcript at every key would delay its sound.
+task keep_in_a_pause {
+  restart on @written.entries.size
+
+  await sleep(2s)
+  keeping.save(@written)
+}
+
+task keep_when_leaving {
+  loop {
+    await Window.wait_for(["visibilitychange", "pagehide"])
+    keeping.save(@written)
+  }
+}
 
 pub fn choose_accent(chosen: Accent) { @accent = chosen }
 

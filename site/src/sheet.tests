@@ -1,4 +1,4 @@
-import test_tabs { BrowserTab, css, open_tab }
+import test_tabs { BrowserTab, css, open_blank_tab, open_tab, wait }
 import ./helpers { entry, letters, play }
 import ./notes { Press }
 
@@ -19,6 +19,38 @@ test "a tune outlasts a reload" {
   play(tab, "234")
   tab.reload()
   expect letters(tab) == "ABC"
+}
+
+test "a pause saves the tune, in case the tab crashes" {
+  tab = open_tab("/")
+  tab.click("Play D")
+  wait(3s)
+  saved = tab.stored(:session, "transcript") else ""
+  expect saved.starts_with(
+    `{"opening":"e","strokes":[{"press":{"note":"d","accent":"firm"},"at_ms":`
+  )
+}
+
+test "a saved tune that can't be read leaves a pipe that works" {
+  tab = open_blank_tab()
+  tab.store(:session, "transcript", `{"opening":"rest"}`)
+  tab.visit("/")
+  play(tab, "6")
+  expect letters(tab) == "E"
+}
+
+test "a cleared tune stays cleared, and only the latest Clear can be undone" {
+  tab = open_tab("/")
+  for numbers in ["23", "45"] {
+    play(tab, numbers)
+    tab.click("Clear")
+  }
+
+  tab.click("Undo")
+  expect letters(tab) == "CD" and not tab.is_visible("Undo")
+  tab.click("Clear")
+  tab.reload()
+  expect letters(tab) == "" and tab.texts(css(".key.held .name")) == ["D"]
 }
 
 type Mishap = reload | hide | second_tab | clear_and_undo | clear_play_and_undo(Press)

@@ -1,4 +1,5 @@
 // The written record of a performance: each key that was pressed, and the ornament that led to it.
+import json { Json }
 import ./notes { Note, Press }
 import ./ornaments { Ornament }
 
@@ -18,6 +19,7 @@ pub type Transcript { pub readonly opening: Note, pub readonly entries: List<Ent
 
 // An entry without its ornament, which can always be worked out again.
 pub data Stroke { press: Press, at_ms: Int, is_heard: Bool }
+Stroke is Json
 
 // Every note on the page, from left to right.
 spec fn in_full(entries: [Entry]) -> [Note] {
