@@ -60,3 +60,21 @@ test "the piper's fingers follow the keys" {
   expect tab.count(css(".scene .finger[d$=' 3'], .scene .finger[d$=' -3']")) == 6
   expect tab.attribute(css(".scene .finger:last-child"), "d") == "M 19 94 H 10"
 }
+
+test "a drag goes on from where the arrow keys have left the arm" {
+  tab = open_tab("/")
+  tab.point_at(css(scene), 100.0, 200.0)
+  tab.pointer_down()
+  for _ in 0..8 { tab.press("right") }
+  tab.point_at(css(scene), 101.0, 200.0)
+  expect tab.value("Arm") == "80"
+}
+
+test "a second finger that brushes the piper doesn't end the first one's drag" {
+  tab = open_tab("/")
+  tab.finger_down(css(scene), 300.0, 200.0)
+  tab.finger_down(css(scene), 100.0, 100.0, finger: 2)
+  tab.finger_up(finger: 2)
+  tab.finger_move(css(scene), 1.0, 200.0)
+  expect tab.value("Arm") == "0"
+}
