@@ -78,3 +78,32 @@ test "a second finger that brushes the piper doesn't end the first one's drag" {
   tab.finger_move(css(scene), 1.0, 200.0)
   expect tab.value("Arm") == "0"
 }
+
+type Meddling = nothing | arrow_key | slider | helper | brush | resting_finger
+
+test "whatever else happens during a drag, it moves the arm from where it is by its own length" {
+  meddling = each(Meddling.all)
+  tab = struck_in()
+  tab.set_frame_rate(10)
+  width = tab.bounding_box(css(scene)).width
+  tab.finger_down(css(scene), 100.0, 200.0)
+  tab.finger_move(css(scene), 100.0 + width * 0.12, 200.0)
+  match meddling {
+    :nothing => {}
+    :arrow_key => tab.press("left")
+    :slider => tab.type("Arm", "10")
+    :helper => tab.press_in("Auto arm", "enter")
+    :brush | :resting_finger => tab.finger_down(css(scene), 20.0, 100.0, finger: 2)
+  }
+
+  if meddling == :brush { tab.finger_up(finger: 2) }
+  wait(300ms)
+  before = tab.value("Arm").to_int() else panic("the arm has a number")
+
+  // Each step is under half of one on the slider, so they only count if they're added up.
+  for step in 1..=25 {
+    tab.finger_move(css(scene), 100.0 + width * (0.12 + 0.0024 * F64(step)), 200.0)
+  }
+
+  expect tab.value("Arm") == "{before + 10}"
+}
