@@ -12,29 +12,28 @@ import ./wind
 // Dragging across this share of the picture takes the arm from slack to its hardest squeeze.
 const full_drag = 0.6
 
-// A drag moves the arm from where it was, so that taking hold of it never jolts the pitch.
-data Drag { pointer: Int, last_x: F64, squeeze: F64 }
+// Where each pointer that's down on the piper was last seen, by its id.
+var held = Map<Int, F64>()
 
-var drag: Drag? = none
+// The arm moves in whole steps, and this is what has been dragged toward the next.
+var leftover = 0.0
 
 fn begin_drag(event: PointerEvent) {
-  if event.button != 0 { return }
-  @drag = Drag { pointer: event.id, last_x: event.x, squeeze: F64(wind.squeeze) }
+  if event.button == 0 { @held[event.id] = event.x }
 }
 
+// A drag moves the arm from wherever it is now, so it never jolts the pitch.
 fn continue_drag(event: PointerEvent) {
-  held = @drag else return
-  if held.pointer != event.id { return }
+  last_x = @held.get(event.id) else return
   limit = F64(bag.full_squeeze)
-  moved = (event.x - held.last_x) / (event.width * full_drag)
-  squeeze = (held.squeeze + moved * limit).clamp(0.0, limit)
-  @drag = Drag { pointer: event.id, last_x: event.x, squeeze }
+  moved = (event.x - last_x) / (event.width * full_drag)
+  squeeze = (F64(wind.squeeze) + @leftover + moved * limit).clamp(0.0, limit)
+  @held[event.id] = event.x
+  @leftover = squeeze - squeeze.round()
   wind.set_squeeze(squeeze.round().to_int_clamped())
 }
 
-fn end_drag(event: PointerEvent) {
-  if @drag?.pointer == event.id { @drag = none }
-}
+fn end_drag(event: PointerEvent) { _ = @held.swap_remove(event.id) }
 
 pub view Stage() {
   live tip = advice.about(
@@ -48,7 +47,7 @@ pub view Stage() {
     <glen.Glen/>
     <div
       class="scene"
-      class.dragging={@drag is not none}
+      class.dragging={not @held.is_empty()}
       on.pointerdown={begin_drag(event)}
       on.pointermove={continue_drag(event)}
       on.pointerup={end_drag(event)}

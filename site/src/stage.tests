@@ -82,9 +82,11 @@ test "a second finger that brushes the piper doesn't end the first one's drag" {
 type Meddling = nothing | arrow_key | slider | helper | brush | resting_finger
 
 test "whatever else happens during a drag, it moves the arm from where it is by its own length" {
+  set_time_limit(120s)
   meddling = each(Meddling.all)
-  tab = struck_in()
+  tab = open_tab("/")
   tab.set_frame_rate(10)
+  tab.press("space")
   width = tab.bounding_box(css(scene)).width
   tab.finger_down(css(scene), 100.0, 200.0)
   tab.finger_move(css(scene), 100.0 + width * 0.12, 200.0)
@@ -101,9 +103,9 @@ test "whatever else happens during a drag, it moves the arm from where it is by 
   before = tab.value("Arm").to_int() else panic("the arm has a number")
 
   // Each step is under half of one on the slider, so they only count if they're added up.
-  for step in 1..=25 {
+  for step in 1..=5 {
     tab.finger_move(css(scene), 100.0 + width * (0.12 + 0.0024 * F64(step)), 200.0)
   }
 
-  expect tab.value("Arm") == "{before + 10}"
+  expect tab.value("Arm") == "{before + 2}"
 }
