@@ -93,3 +93,12 @@ test "the piper's first ornament starts from where the player left the fingers" 
   wait(1s)
   expect entry(tab, 1) == "Thumb grace note to Low A"
 }
+
+test "an arm that was taken from the helper in a recital isn't handed back to it" {
+  tab = open_tab("/")
+  tab.click("Auto arm")
+  tab.click("Listen to Ode to Joy")
+  tab.press("left")
+  play(tab, "3")
+  expect tab.attribute("Auto arm", "aria-pressed") == "false"
+}
