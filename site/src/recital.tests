@@ -102,3 +102,36 @@ test "an arm that was taken from the helper in a recital isn't handed back to it
   play(tab, "3")
   expect tab.attribute("Auto arm", "aria-pressed") == "false"
 }
+
+type Choice = nothing | arm_button | breath_button | arrow_key
+
+fn helpers_on(tab: BrowserTab) -> List<Text> { tab.texts(css(".helpers [aria-pressed=true]")) }
+
+// Gives the label of the helper that the choice is about.
+fn choose(tab: BrowserTab, choice: Choice) -> Text? {
+  label = if choice == :breath_button { "Auto breath" } else { "Auto arm" }
+  match choice {
+    :nothing => return none
+    :arrow_key => tab.press("left")
+    :arm_button | :breath_button => tab.click(label)
+  }
+
+  label
+}
+
+test "after a recital, each helper is as the player last left it" {
+  tab = open_tab("/")
+  if each(true, false) {
+    for label in ["Auto breath", "Auto arm"] { tab.click(label) }
+  }
+
+  before = helpers_on(tab)
+  tab.click("Listen to Ode to Joy")
+  touched = [choose(tab, each(Choice.all)), choose(tab, each(Choice.all))]
+  during = helpers_on(tab)
+  tab.press("escape")
+  for label in ["Auto breath", "Auto arm"] {
+    expected = if touched.any(it => it == label) { during.has(label) } else { before.has(label) }
+    expect helpers_on(tab).has(label) == expected
+  }
+}
