@@ -32,7 +32,9 @@ A few things are less obvious:
   its note. It's still written down, faintly, and a lesson ignores it.
 - During the groan the bag is empty, but the pipe isn't silent yet. A key sounds in the groan, so
   it's written in black and counts in a lesson.
-- When the piper plays by himself, he has a transcript of his own. Any melody key takes over.
+- When the piper plays by himself, he has a transcript of his own, and turns on both helpers.
+  Afterward each is as you last left it. Any melody key takes over, by way of your own last note, so
+  that its ornament is the one that's written down.
 - In a lesson, the tune chooses each right note's accent, unless you hold Shift.
 - When notes come faster than they can be played, they queue and hurry, down to 12 ms each.
 - Hiding the tab silences the pipe.

@@ -58,10 +58,10 @@ pub view Gauges() {
       </button>
     </div>
     <div class="buttons helpers">
-      <button class="small" aria-pressed={wind.helpers.breath} on.click={wind.toggle_breath_help()}>
+      <button class="small" aria-pressed={wind.helpers.breath} on.click={wind.choose_breath_help(not wind.helpers.breath)}>
         "Auto breath"
       </button>
-      <button class="small" aria-pressed={wind.helpers.arm} on.click={wind.toggle_arm_help()}>
+      <button class="small" aria-pressed={wind.helpers.arm} on.click={wind.choose_arm_help(not wind.helpers.arm)}>
         "Auto arm"
       </button>
     </div>

@@ -28,13 +28,20 @@ pub fn let_out() { @pipe.let_out() }
 
 // Moving the arm takes it back from the helper.
 pub fn set_squeeze(percent: Int) {
-  @helpers.arm = false
+  choose_arm_help(false)
   @squeeze = percent.clamp(0, bag.full_squeeze)
 }
 
-pub fn toggle_arm_help() { @helpers.arm = not @helpers.arm }
+// A choice that's made during a recital outlasts it.
+pub fn choose_arm_help(is_on: Bool) {
+  @helpers.arm = is_on
+  if edit @own_helpers is some(own) { own.arm = is_on }
+}
 
-pub fn toggle_breath_help() { @helpers.breath = not @helpers.breath }
+pub fn choose_breath_help(is_on: Bool) {
+  @helpers.breath = is_on
+  if edit @own_helpers is some(own) { own.breath = is_on }
+}
 
 pub fn borrow_helpers() {
   if @own_helpers is none { @own_helpers = @helpers }
