@@ -70,3 +70,12 @@ test "clearing the transcript in the middle of a replay does no harm" {
   play(tab, "7")
   expect title(tab) == "Plain change to F" and tab.is_visible("Start on Low A.")
 }
+
+test "an ornament that's been paused for study is still there after a replay" {
+  tab = open_tab("/")
+  play(tab, "345")
+  tab.click("Step 2: High G")
+  tab.click("Replay")
+  wait(5s)
+  expect title(tab) == "Grace note to B"
+}
