@@ -79,3 +79,20 @@ test "an ornament that's been paused for study is still there after a replay" {
   wait(5s)
   expect title(tab) == "Grace note to B"
 }
+
+test "whatever the player chooses in the slow motion, it stays there until the next key" {
+  tab = open_tab("/")
+  play(tab, "3")
+  wait(3s)
+  play(tab, "4567")
+  choices = ["Replay", "Step 2: High G", "Earlier note", "Later note", css("#entry-2")]
+  for choice in [each(choices), each(choices)] {
+    if tab.is_enabled(choice) { tab.click(choice) }
+  }
+
+  chosen = title(tab)
+  wait(5s)
+  expect title(tab) == chosen
+  play(tab, "2")
+  expect title(tab) == "Grace note to Low A"
+}
