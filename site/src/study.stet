@@ -48,11 +48,12 @@ pub fn pause_at(chosen: Int) {
 }
 
 // A player is quicker than this, so it finishes the ornament that it has begun, and then skips to
-// the newest.
+// the newest, if any has been played since it began.
 pub action replay() {
   restart if running
 
   @step = 0
+  @has_newer = false
   loop {
     await sleep(step_time)
     if @step < @fingerings.size - 1 {
