@@ -124,3 +124,10 @@ test "a page that stalls doesn't let the bag die unseen" {
   // Twenty frames count as two seconds, which use 16% of the air.
   expect 60.0 < air(tab) < 68.0
 }
+
+test "Stop can call off a tune that's waiting for a groan to end" {
+  tab = struck_in()
+  tab.press("escape")
+  tab.click("Listen to Ode to Joy")
+  expect tab.is_enabled("Stop")
+}
