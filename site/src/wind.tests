@@ -131,3 +131,16 @@ test "Stop can call off a tune that's waiting for a groan to end" {
   tab.click("Listen to Ode to Joy")
   expect tab.is_enabled("Stop")
 }
+
+test "a pipe that's sounding or about to can always be stopped by the button" {
+  tab = open_tab("/")
+  tab.set_frame_rate(10)
+  phase = each(bag.Phase.all)
+  if phase != :silent { tab.press("space") }
+  wait(if phase == :striking_in { 300ms } else { 2s })
+  if phase == :groaning { tab.press("escape") }
+  tab.click(each("Breathe", "Listen to Ode to Joy"))
+  if tab.is_enabled("Stop") { tab.click("Stop") }
+  wait(3s)
+  expect reading(tab) == "Silent" and tab.is_disabled("Stop")
+}
