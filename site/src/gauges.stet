@@ -53,7 +53,7 @@ pub view Gauges() {
       >
         "Breathe" <kbd class="keyboard-only">"Space"</kbd>
       </button>
-      <button aria-label="Stop" disabled={not wind.pipe.is_alive()} on.click={player.stop()}>
+      <button aria-label="Stop" disabled={not wind.pipe.is_alive() and not wind.pipe.wants_breath} on.click={player.stop()}>
         "Stop" <kbd class="keyboard-only">"Esc"</kbd>
       </button>
     </div>
