@@ -53,15 +53,27 @@ pub view Gauges() {
       >
         "Breathe" <kbd class="keyboard-only">"Space"</kbd>
       </button>
-      <button aria-label="Stop" disabled={not wind.pipe.is_alive() and not wind.pipe.wants_breath} on.click={player.stop()}>
+      <button
+        aria-label="Stop"
+        disabled={not wind.pipe.is_alive() and not wind.pipe.wants_breath}
+        on.click={player.stop()}
+      >
         "Stop" <kbd class="keyboard-only">"Esc"</kbd>
       </button>
     </div>
     <div class="buttons helpers">
-      <button class="small" aria-pressed={wind.helpers.breath} on.click={wind.choose_breath_help(not wind.helpers.breath)}>
+      <button
+        class="small"
+        aria-pressed={wind.helpers.breath}
+        on.click={wind.choose_breath_help(not wind.helpers.breath)}
+      >
         "Auto breath"
       </button>
-      <button class="small" aria-pressed={wind.helpers.arm} on.click={wind.choose_arm_help(not wind.helpers.arm)}>
+      <button
+        class="small"
+        aria-pressed={wind.helpers.arm}
+        on.click={wind.choose_arm_help(not wind.helpers.arm)}
+      >
         "Auto arm"
       </button>
     </div>

@@ -10,7 +10,9 @@ Kept is Json
 
 live kept = storage.slot("transcript", Kept {}, area: :session)
 
-pub fn load() -> Transcript { Transcript.rewritten(@kept.value.opening, @kept.value.strokes) }
+pub fn load() -> Transcript {
+  Transcript.rewritten(@kept.value.opening, @kept.value.strokes)
+}
 
 pub fn save(written: Transcript) {
   @kept.set(Kept { opening: written.opening, strokes: written.strokes() })
