@@ -21,6 +21,11 @@ with Speaker = WebAudio {}
 // ones again.
 claim never uses Transcript.write except [player.press, recital.perform, player.clear, keeping.load]
 
+// Nothing but the keyboard and the nine keys can press a note, and only the sheet's tools can
+// clear.
+claim never uses player.press except [handle_key, keys.Key]
+claim never uses player.clear except [sheet.OwnTools]
+
 const squeeze_a_key = 5
 
 fn handle_key(event: KeyEvent) {

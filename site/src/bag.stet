@@ -81,7 +81,7 @@ pub fn Bag.breathe(edit self) {
 
 // A pipe has no off switch, so the way to stop one is to empty it.
 pub fn Bag.let_out(edit self) {
-  claim @air == 0 and not @wants_breath
+  claim @air == 0 and not @wants_breath and @pressure == old @pressure
   claim @phase == (if old @phase == :silent { Phase.silent } else { Phase.groaning })
 
   @wants_breath = false
@@ -105,6 +105,13 @@ pub fn Bag.tick(edit self, squeeze: Squeeze) {
   // A groan ends in silence, and at this rate even the longest is over within three seconds.
   claim if @phase == :groaning and old @phase == :groaning { @pressure <= old @pressure - 50 }
   claim if old @phase == :groaning { @phase is :groaning | :silent }
+
+  // Nor is it cut short. It starts from a working pressure, and so lasts over a second.
+  claim if old @phase == :sounding { @pressure >= least_pressure }
+  claim if old @phase == :groaning { @pressure >= old @pressure - 60 }
+
+  // However hard it's squeezed, a full bag lasts over eight seconds.
+  claim @air >= old @air - 12
 
   // A breath that's asked for is taken once the lungs are ready, and it fills the bag.
   claim if old @wants_breath and old @lungs == :ready and old @phase != :groaning { @is_blowing() }
