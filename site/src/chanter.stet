@@ -35,7 +35,7 @@ pub type Chanter {
   claim notes.are_distinct(@line())
 
 // The note that's sounding, and then those to come.
-spec fn Chanter.line(self) -> [Note] { [@tone.note] + @waiting.map(tone => tone.note) }
+pub spec fn Chanter.line(self) -> [Note] { [@tone.note] + @waiting.map(tone => tone.note) }
 
 // Nobody pressed the first note, so it begins as if it had been held for a second already.
 pub fn Chanter.new(sample_rate: SampleRate, note: Note) -> Chanter {

@@ -4,6 +4,7 @@ import math { tau }
 import ./bag { Pressure }
 import ./chanter { Chanter }
 import ./notes { Note, Press }
+import ./ornaments
 import ./reed { Resonance, Wave }
 import ./tuning
 
@@ -52,12 +53,25 @@ pub fn Synth.new(sample_rate: F64, note: Note) -> Synth {
   }
 }
 
-pub fn Synth.follow(edit self, cues: [Cue]) {
-  // Every press goes into the line of notes, once.
-  claim Chanter.play.calls.size == cues.count(cue => cue is :play(_))
-  claim before Chanter.play(_, press) { cues.has(:play(press)) }
+// The notes that are to be heard, once these cues have been followed in order.
+spec fn line_after(line: [Note], cues: [Cue]) -> [Note] {
+  if cues.is_empty() { return line }
+  before = line_after(line, cues[..cues.size - 1])
+  last = before.last() else return before
+  match cues[cues.size - 1] {
+    :play(press) => before + ornaments.between(last, press.note, press.accent).graces + [press.note]
+    :rest_on(note) if note != last => before + [note]
+    else => before
+  }
+}
 
-  for cue in cues {
+pub fn Synth.follow(edit self, cues: [Cue]) {
+  // Every press joins the line of notes, once and in order, and nothing is taken out of it.
+  claim @chanter.line() == line_after(old @chanter.line(), cues)
+
+  for i, cue in cues {
+    invariant @chanter.line() == line_after(old @chanter.line(), cues[..i])
+
     match cue {
       :play(press) => @chanter.play(press)
       :rest_on(note) => @chanter.rest_on(note)
