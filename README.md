@@ -10,6 +10,20 @@ writes everything down, and shows you the fingers in slow motion. It synthesizes
 It's written in Stet, whose pages are experimental. It has only been tried in Chromium. The sound
 needs an https address or localhost.
 
+## Questions for the owner
+
+The spec is silent on these, so each says what the page does today.
+
+- **Should a tune outlast its tab?** It outlasts a reload, but only a link keeps it after that, and
+  there's no link if the browser refuses the clipboard. The page could reopen the latest tune, though
+  two tabs would then have to share one.
+- **Should the sound skip notes to keep up?** It never does while the pipe sounds, so it can lag.
+  After ten seconds of heavy keys, it's 0.7 s behind at 20 keys a second, and 3 s behind at 25. Notes
+  that are still waiting when the groan ends are written in black, but never heard.
+- **Should the pipe play on in a hidden tab?** It stops at once, with no groan, and so does a
+  recital. The bag could be driven by a timer instead.
+- **Should the number pad play?** Only the top row's numbers do.
+
 ## Playing
 
 | To | Use |
@@ -81,17 +95,18 @@ cases. It's proved that the table of pitches is the just scale on 480 Hz. That t
 those pitches is only tested. Uneven pressure bends grace notes and melody alike.
 
 **Removing the ornaments leaves exactly what was pressed.** It's proved that writing a press adds
-just that press to the melody and changes nothing before it, and the compiler checks that only a
-key or a recital writes one. That each key is written once, and that the staff draws what's written,
-is only tested.
+just that press to the melody and changes nothing before it, and that writing old presses out again
+keeps each as it was. The compiler checks that notes are written only by the keys' handlers, a
+recital, Undo and the opening of the page. That each key is written once, that Undo and a reload
+bring back the right presses, and that the staff draws what's written, is only tested.
 
 ### The sound
 
 **While the pipe sounds, no note is skipped, or too short to hear,** however fast you press. It's
-proved that a press adds its ornament and its note to the end of the line, that the synthesizer adds
-as many presses as it's sent, that the line is stepped once for each sample, and that it leaps to its
-last note just when the reeds have no pressure. The last three assume that Stet's runtime makes no
-such calls of its own. Of those steps, it's proved that:
+proved that each press that reaches the synthesizer adds its ornament and its note to the end of the
+line, in order, that the line is stepped once for each sample, and that it leaps to its last note
+just when the reeds have no pressure. The last two assume that Stet's runtime makes no such calls of
+its own. Of those steps, it's proved that:
 
 - Notes leave the line one at a time, in order.
 - Each lasts at least 12 ms, and at least 36 ms if fewer than seven are waiting when it ends.
@@ -99,7 +114,7 @@ such calls of its own. Of those steps, it's proved that:
   enough.
 
 The proof stops at the oscillator, which works in floats. That it has the device's sample rate,
-finishes its cycles and plays the line's note, and that cues are followed in order, is only tested.
+finishes its cycles and plays the line's note, and that the page's cues reach it, is only tested.
 Those tests name every cycle in the samples of generated playing, at five rates from 16 to 192 kHz.
 
 **The piper doesn't run ahead of the sound.** He allows 20 ms for each note and grace note, even if
@@ -123,8 +138,9 @@ These are proved:
   finger than the note after it. The slow motion's steps are the entry's notes, in order. Their
   drawings are only tested.
 - Whatever the arm does, a sounding bag keeps its least working pressure until it's empty, and then
-  it groans, for under three seconds. Between breaths it always loses air, and during one it gains
-  until it's full. How all that sounds, and the clock that drives it, are only tested.
+  it groans, for one to three seconds. Between breaths it always loses air, though a full bag lasts
+  over eight seconds, and during one it gains until it's full. How all that sounds, what the arm does
+  to the pressure, the clock that drives it, and the silence in a hidden tab, are only tested.
 - Each piece of advice is given in just the state of the bag that it's about, air comes before
   tuning, and you're never told to top up or squeeze while a helper has that job. Its words, and
   whether the page knows which helpers are on, that you're listening or that your last note was
@@ -133,7 +149,7 @@ These are proved:
   the tune ends. That it hears the notes that sound, including those in the groan, and no others, is
   only tested.
 
-The gauges, the gestures, the recitals and the links are only tested. So is the agreement between
+The gauges, the gestures, the recitals, saving and the links are only tested. So is the agreement between
 what's shown and what's sent to the synthesizer, over generated sessions.
 
 ## The code
