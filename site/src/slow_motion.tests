@@ -96,3 +96,44 @@ test "whatever the player chooses in the slow motion, it stays there until the n
   play(tab, "2")
   expect title(tab) == "Grace note to Low A"
 }
+
+// What the slow motion says at each step after the first.
+fn moves(tab: BrowserTab) -> List<Text> {
+  var said = List<Text>()
+  for step in 2..=tab.count(css(".steps button")) {
+    tab.click(css(".steps button:nth-child({step})"))
+    said.extend(tab.texts(css(".move")))
+  }
+
+  said
+}
+
+test "a strike on high A is all in the thumb" {
+  tab = open_tab("/")
+  tab.click(each("Light", "Firm"))
+  play(tab, "99")
+  tab.click(css("#entry-1"))
+  expect title(tab) == "Strike to High A"
+  expect tab.texts(css(".steps button")) == ["High A", "High G", "High A"]
+  expect moves(tab) == ["Lower top thumb.", "Lift top thumb."]
+  expect tab.has_text(css(".about"), "thumb")
+  tab.click("Step 2: High G")
+  expect lifted(tab) == ["top_index", "top_middle", "bottom_little"]
+}
+
+test "a doubling on high A goes there at once, and the thumb does the rest" {
+  tab = open_tab("/")
+  tab.press("shift+9")
+  expect title(tab) == "Doubling to High A"
+  expect tab.texts(css(".steps button")) == ["E", "High A", "High G", "High A"]
+  expect moves(tab) == ["Lift 3 fingers. Lower top ring.", "Lower top thumb.", "Lift top thumb."]
+  expect tab.has_text(css(".about"), "thumb")
+}
+
+test "a thumb grace note to high G leaves the top ring finger up" {
+  tab = open_tab("/")
+  play(tab, "8")
+  expect tab.texts(css(".steps button")) == ["E", "High A", "High G"]
+  expect moves(tab) == ["Lift 3 fingers.", "Lower top thumb."]
+  expect lifted(tab) == ["top_index", "top_middle", "top_ring", "bottom_little"]
+}
