@@ -1,5 +1,6 @@
 // Takes a change of note apart into the positions that the hands pass through.
 import ./fingering { Fingering, Hole }
+import ./ornaments
 import ./transcript { Entry }
 
 pub fn of(entry: Entry) -> List<Fingering> {
@@ -10,6 +11,31 @@ pub fn of(entry: Entry) -> List<Fingering> {
   // The melody notes are fingered in full, and each grace note leads to the step after it.
   claim result[0].leads_to is none and result[result.size - 1].leads_to is none
   claim every i in 1..result.size - 1 { result[i].leads_to == result[i + 1].note }
+
+  spec previous = entry.previous
+  spec note = entry.press.note
+  spec is_real = entry.ornament == ornaments.between(previous, note, entry.press.accent)
+  spec is_strike_or_doubling = if entry.press.accent == :heavy {
+    previous != note
+  } else {
+    previous == note
+  }
+
+  // Once the hands reach high A in its strike or doubling, only the thumb moves.
+  claim if is_real and note == :high_a and is_strike_or_doubling {
+    every i in 1..result.size {
+      every hole: Hole {
+        hole == :thumb or result[i].is_open(hole) == Fingering { note: :high_a }.is_open(hole)
+      }
+    }
+  }
+
+  // In every other change of note, a step's fingers go by its own note and the next.
+  claim if is_real and not (note == :high_a and is_strike_or_doubling) {
+    every step in result {
+      step == Fingering { note: step.note, leads_to: step.leads_to }
+    }
+  }
 
   graces = entry.ornament.graces
   flicks = List.filled_by(graces.size, i => {
