@@ -76,6 +76,9 @@ After high G a doubling begins with the thumb, and after high A it's a half doub
 flick. High G and high A are themselves doubled by a dip, with no flick before it, except that a
 repeated high G has the thumb's. Every other change of note is plain.
 
+In the strike and the doubling on high A, the hands go to high A and the thumb brushes across its
+hole. No other finger stirs, so the top ring finger stays down for the high G.
+
 ## The rules, and how they're checked
 
     stet prove --thorough
@@ -134,9 +137,10 @@ These are proved:
 - Each of the 243 changes of note gets an ornament that fits the table above, which movements.stet
   states. Which of the three flicks a grace note uses is only tested, as are the captions' names. No
   piper has checked the table.
-- Every finger of every fingering is where the closed fingering has it, and a flick lifts one more
-  finger than the note after it. The slow motion's steps are the entry's notes, in order. Their
-  drawings are only tested.
+- The fingers of every step would really sound its note. Once the hands reach high A in its strike
+  or doubling, only the thumb moves. Everywhere else, a flick lifts one more finger than the note
+  after it, and any other note has its closed fingering. The slow motion's steps are the entry's
+  notes, in order. Their drawings and words are only tested.
 - Whatever the arm does, a sounding bag keeps its least working pressure until it's empty, and then
   it groans, for one to three seconds. Between breaths it always loses air, though a full bag lasts
   over eight seconds, and during one it gains until it's full. How all that sounds, what the arm does

@@ -17,8 +17,9 @@ pub table Hole  | finger: Str     | note: Note {
 // Going down the chanter goes down the scale, a note at a time.
 claim every hole: Hole { Int(hole) + Int(hole.note) == 8 }
 
-// A note, and the one that follows it if it's a grace note.
-pub data Fingering { note: Note, leads_to: Note? = none }
+// A note, and the one that follows it if it's a grace note. A brushed grace note is played with the
+// hands on high A, as the thumb brushes across its hole.
+pub data Fingering { note: Note, leads_to: Note? = none, is_brushed: Bool = false }
 
 // The chart from any piping tutor, in the order of Hole. An x is covered.
 table chart(note: Note) -> Str {
@@ -57,9 +58,15 @@ pub fn Fingering.is_open(self, hole: Hole) -> Bool {
 
   // Every other finger is where a piper's would be, too.
   spec below = @leads_to else @note
-  claim if below.hertz >= @note.hertz { result == is_lifted(@note, hole) }
-  claim if below.hertz < @note.hertz { result == (is_lifted(below, hole) or hole.note == @note) }
+  claim if @is_brushed {
+    if hole.note.hertz < @note.hertz { result == is_lifted(:high_a, hole) }
+  } else if below.hertz < @note.hertz {
+    result == (is_lifted(below, hole) or hole.note == @note)
+  } else {
+    result == is_lifted(@note, hole)
+  }
 
+  if @is_brushed and hole.note.hertz < @note.hertz { return chart(:high_a)[Int(hole)] == 'o' }
   if @leads_to is some(next) and next.hertz < @note.hertz {
     return hole.note == @note or chart(next)[Int(hole)] == 'o'
   }

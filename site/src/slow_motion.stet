@@ -16,7 +16,7 @@ pub view SlowMotion() {
         if study.is_example { "For example: " }
         "{study.entry.ornament.kind.label} to {study.entry.press.note.label}"
       </h3>
-      <p class="about">{study.entry.ornament.kind.about}</p>
+      <p class="about">{steps.caption(study.entry)}</p>
     </div>
     <Hands now={@now} before={@before}/>
     <Steps/>

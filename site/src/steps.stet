@@ -39,10 +39,28 @@ pub fn of(entry: Entry) -> List<Fingering> {
 
   graces = entry.ornament.graces
   flicks = List.filled_by(graces.size, i => {
-    Fingering { note: graces[i], leads_to: graces.get(i + 1) else entry.press.note }
+    Fingering {
+      note: graces[i],
+      leads_to: graces.get(i + 1) else entry.press.note,
+      is_brushed: is_brushed(entry),
+    }
   })
 
   [Fingering { note: entry.previous }] + flicks + [Fingering { note: entry.press.note }]
+}
+
+// On high A, a piper makes the dip with the thumb alone.
+fn is_brushed(entry: Entry) -> Bool {
+  entry.press.note == :high_a and entry.ornament.kind is :strike | :top_doubling
+}
+
+pub fn caption(entry: Entry) -> Str {
+  if not is_brushed(entry) { return entry.ornament.kind.about }
+  if entry.ornament.kind == :strike {
+    "The thumb brushes across its hole, and the note dips for an instant."
+  } else {
+    "The hands go to high A, and a brush of the thumb makes it sound twice."
+  }
 }
 
 // Says which fingers move, as in "Lift top index. Lower bottom ring."
