@@ -104,6 +104,16 @@ class Tab:
         script = f"document.body?.textContent.includes({json.dumps(text)})"
         self.wait_until(f"“{text}”", lambda: self.run(script))
 
+    def texts(self, selector):
+        found = f"document.querySelectorAll({json.dumps(selector)})"
+        return self.run(f"[...{found}].map(it => it.textContent)")
+
+    def visit(self, url):
+        """Loads the page afresh, even if only its fragment is new."""
+        self.call("Page.navigate", url="about:blank")
+        self.call("Page.navigate", url=url)
+        self.wait_for_text("Take a breath")
+
     def press(self, code, shift=False):
         for kind in "keyDown", "keyUp":
             self.call("Input.dispatchKeyEvent", type=kind, code=code, modifiers=8 if shift else 0)
@@ -175,8 +185,7 @@ def open_tab(address, sample_rate):
     try:
         tab = Tab(commands, replies, sample_rate)
         tab.call("Page.addScriptToEvaluateOnNewDocument", source=MICROPHONE % sample_rate)
-        tab.call("Page.navigate", url=f"http://127.0.0.1:{server.server_port}{address}")
-        tab.wait_for_text("Take a breath")
+        tab.visit(f"http://127.0.0.1:{server.server_port}{address}")
         yield tab
     finally:
         os.killpg(chromium, signal.SIGKILL)
