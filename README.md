@@ -14,9 +14,8 @@ needs an https address or localhost.
 
 The spec is silent on these, so each says what the page does today.
 
-- **Should a tune outlast its tab?** It outlasts a reload, but only a link keeps it after that, and
-  there's no link if the browser refuses the clipboard. The page could reopen the latest tune, though
-  two tabs would then have to share one.
+- **Should a tune outlast its tab?** It outlasts a reload, but only a link keeps it after that. The
+  page could reopen the latest tune, though two tabs would then have to share one.
 - **Should the sound skip notes to keep up?** It never does while the pipe sounds, so it can lag.
   After ten seconds of heavy keys, it's 0.7 s behind at 20 keys a second, and 3 s behind at 25. Notes
   that are still waiting when the groan ends are written in black, but never heard.
@@ -54,6 +53,8 @@ A few things are less obvious:
 - Hiding the tab silences the pipe.
 - Your transcript outlasts a reload, but not the closing of its tab, so **Share** a tune to keep it.
   The latest **Clear** can be undone for ten seconds, which keeps any notes that you've played since.
+- If the browser refuses the clipboard, or has none, **Share** shows the link in a field, to be copied
+  by hand. That holds the tune as it was then, until you close it or press **Share** again.
 - The ornaments are the traditional movements, but they're chosen by a small table, and a piper
   would often choose otherwise.
 
@@ -154,11 +155,13 @@ These are proved:
   only tested.
 
 The gauges, the gestures, the recitals, saving and the links are only tested. So is the agreement between
-what's shown and what's sent to the synthesizer, over generated sessions.
+what's shown and what's sent to the synthesizer, over generated sessions. test/sharing.py checks that
+Share gives a link to the notes and accents that were pressed, whether the clipboard works, refuses,
+throws or is missing.
 
 ## The code
 
-It's all in site/src, with each file's tests and styles beside it. The scripts that listen to
+It's all in site/src, with each file's tests and styles beside it. The scripts that drive
 the built page are in test/.
 
 | Part | Files |

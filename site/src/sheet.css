@@ -4,6 +4,9 @@ header { display: flex; flex-wrap: wrap; align-items: center; gap: 4px 8px }
 .tools { display: flex; flex-wrap: wrap; gap: 6px }
 .tally { flex: 1 1 auto; color: var(--muted-foreground); font-size: 0.875rem }
 
+.uncopied { display: flex; align-items: flex-end; gap: 6px }
+.uncopied label { flex: 1; min-width: 0 }
+
 .paper {
   display: flex;
   min-width: 0;

@@ -14,6 +14,9 @@ const notes_at_a_time = 150
 
 var shows_ornaments = true
 
+// The link from the latest Share, if the browser wouldn't copy it.
+var uncopied: Text? = none
+
 live entries = player.shown.entries
 
 pub view Sheet() {
@@ -32,6 +35,7 @@ pub view Sheet() {
         }
       </div>
     </header>
+    if @uncopied is some(link) { <Uncopied link={link}/> }
     <Paper/>
   </section>
 }
@@ -50,15 +54,31 @@ fn play_back() {
   })
 }
 
+// A browser may never answer, and that mustn't hold up the next Share.
 action share() {
-  skip if running
+  restart if running
 
   (page, _) = window.location.href.cut('#')
-  if await Clipboard.write("{page}#{sharing.to_fragment(sharing.beats_of(@entries))}") {
-    toasts.show("Copied a link to your tune.", kind: :success)
-  } else {
-    toasts.show("This browser wouldn't copy the link.", kind: :error)
+  link = "{page}#{sharing.to_fragment(sharing.beats_of(@entries))}"
+  @uncopied = none
+
+  // Unlike Clipboard.write, this fails in the same way if the clipboard is missing or throws.
+  await navigator.clipboard.write_text(link) catch _ {
+    @uncopied = link
+    return
   }
+
+  toasts.show("Copied a link to your tune.", kind: :success)
+}
+
+view Uncopied(link: Str) {
+  <div class="uncopied">
+    <label>
+      "This browser wouldn't copy the link. Copy it by hand to keep your tune."
+      <input readonly autofocus value={link} on.mount={element.select()}/>
+    </label>
+    <button on.click={@uncopied = none}>"Close"</button>
+  </div>
 }
 
 fn leave_recital() {
