@@ -1,5 +1,6 @@
-import test_tabs { css, open_tab, wait }
+import test_tabs { BoundingBox, BrowserTab, css, open_blank_tab, open_tab, wait }
 import ./helpers { FakeSpeaker, letters, struck_in }
+import ./notes { Note }
 import ./speaker { Speaker }
 
 with test_tabs, Speaker = FakeSpeaker {}
@@ -108,4 +109,37 @@ test "whatever else happens during a drag, it moves the arm from where it is by 
   }
 
   expect tab.value("Arm") == "{before + 2}"
+}
+
+fn open_phone(width: Int, height: Int, address: Str = "/") -> BrowserTab {
+  tab = open_blank_tab()
+  tab.add_touch_screen()
+  tab.set_frame_rate(10)
+  tab.resize(width, height)
+  tab.visit(address)
+  tab
+}
+
+fn is_on_screen(box: BoundingBox, width: Int, height: Int) -> Bool {
+  0.0 <= box.x <= F64(width) - box.width and 0.0 <= box.y <= F64(height) - box.height
+}
+
+test "a phone that's held sideways can play without scrolling" {
+  set_time_limit(120s)
+  (width, height) = each((844, 390), (667, 375))
+  tab = open_phone(width, height)
+  expect tab.bounding_boxes(css(".key")).all(box => is_on_screen(box, width, height))
+  tab.tap("Breathe")
+  wait(1s)
+  for note in Note.all {
+    tab.tap("Play {note.label}")
+    expect tab.bounding_boxes(css(".needle, .air")).all(box => is_on_screen(box, width, height))
+  }
+
+  expect tab.count(css(".entry:not(.unheard)")) == 9
+  tab.tap("Learn Twinkle, Twinkle")
+  wait(1s)
+  boxes = tab.bounding_boxes(css(".guide, .key, .needle, [aria-label=Breathe]"))
+  expect boxes.size == 12 and boxes.all(box => is_on_screen(box, width, height))
+  expect not tab.overflows_horizontally(css("html"))
 }
