@@ -143,3 +143,41 @@ test "a phone that's held sideways can play without scrolling" {
   expect boxes.size == 12 and boxes.all(box => is_on_screen(box, width, height))
   expect not tab.overflows_horizontally(css("html"))
 }
+
+type Start = new_page | tune_from_list | tune_from_link
+
+test "on any sideways phone, all that playing needs is in sight, apart, and big enough to touch" {
+  set_time_limit(120s)
+
+  // The last two are a small phone, and one whose browser has taken some of the height for its bar.
+  (width, height) = each((844, 390), (667, 375), (932, 430), (568, 320), (844, 330))
+  start = each(Start.all)
+  tab = open_phone(
+    width,
+    height,
+    address: if start == :tune_from_link { "/#tune=A9_e9" } else { "/" },
+  )
+  match start {
+    :new_page => {}
+    :tune_from_list => tab.tap("Learn Scotland the Brave")
+    :tune_from_link => tab.tap("Learn it")
+  }
+
+  // Unlike a tap, these keys don't scroll to anything. The first brings up the longest advice.
+  for key in ["1", "space"] {
+    tab.press(key)
+    wait(500ms)
+    boxes = tab.bounding_boxes(
+      css(".advice, .how, .tuner, .gauge, .buttons button, .accents, .guide, .key")
+    )
+
+    expect boxes.size == 19 and boxes.all(box => is_on_screen(box, width, height))
+    expect boxes.all(box => boxes.count(other => box.overlaps(other)) == 1)
+  }
+
+  piper = tab.bounding_box(css(scene))
+  expect is_on_screen(piper, width, height) and piper.width >= 200.0 and piper.height >= 120.0
+  expect is_on_screen(tab.bounding_box(css(".needle")), width, height)
+  expect tab.bounding_boxes(css(".key")).all(key => key.width >= 44.0 and key.height >= 44.0)
+  expect not tab.overflows_horizontally(css("html, .gauges, .tuner p, .key, .panel"))
+}
