@@ -55,6 +55,9 @@ A few things are less obvious:
   The latest **Clear** can be undone for ten seconds, which keeps any notes that you've played since.
 - If the browser refuses the clipboard, or has none, **Share** shows the link in a field, to be copied
   by hand. That holds the tune as it was then, until you close it or press **Share** again.
+- On a phone that's held sideways, the piper, the gauges, the accents or the lesson's strip, and the
+  keys share one screen, which **Learn** scrolls back to. That's for a landscape window of up to
+  1,020 × 500, and it's tested down to 568 × 320.
 - The ornaments are the traditional movements, but they're chosen by a small table, and a piper
   would often choose otherwise.
 
@@ -154,10 +157,10 @@ These are proved:
   the tune ends. That it hears the notes that sound, including those in the groan, and no others, is
   only tested.
 
-The gauges, the gestures, the recitals, saving and the links are only tested. So is the agreement between
-what's shown and what's sent to the synthesizer, over generated sessions. test/sharing.py checks that
-Share gives a link to the notes and accents that were pressed, whether the clipboard works, refuses,
-throws or is missing.
+The gauges, the gestures, the layouts, the recitals, saving and the links are only tested. So is the
+agreement between what's shown and what's sent to the synthesizer, over generated sessions.
+test/sharing.py checks that Share gives a link to the notes and accents that were pressed, whether
+the clipboard works, refuses, throws or is missing.
 
 ## The code
 

@@ -79,6 +79,17 @@ main > :is(.masthead, .alert, .primer) { grid-column: 1 / -1 }
   .volume input { width: 5rem }
 }
 
+/* A phone that's held sideways. The stage, the gauges, the keys and the guide have this query too. */
+@media (orientation: landscape) and (max-width: 1020px) and (max-height: 500px) {
+  main { gap: 4px; padding: 4px 8px 8px }
+  h1 { flex: none; font-size: 1.1rem }
+  .masthead { flex-wrap: nowrap; align-items: center; height: 2rem }
+  .masthead p { flex: 1; order: 0; font-size: 0.7rem; line-height: 1.15 }
+  .volume input { width: 5rem; height: 2rem }
+  .instrument { gap: 6px }
+  .lessons { margin-block: 8px }
+}
+
 @media (pointer: coarse), (max-width: 640px) {
   .keyboard-only { display: none }
 }

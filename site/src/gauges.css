@@ -53,6 +53,18 @@ polyline { fill: none; stroke: var(--line); stroke-width: 2; stroke-linejoin: ro
   .helpers button { padding-inline: 4px; font-size: 0.75rem }
 }
 
+@media (orientation: landscape) and (max-width: 1020px) and (max-height: 500px) {
+  .gauges { grid-template: minmax(0, 1fr) auto auto / minmax(0, 1fr) 7rem; gap: 4px 10px }
+  .tuner { grid-template-rows: auto minmax(0, 1fr); gap: 2px }
+  svg { height: 100% }
+  .gauge { grid-template-columns: 1.6rem minmax(0, 1fr) }
+  .gauge input { height: 1.5rem }
+  .buttons { grid-area: 1 / 2; flex-direction: column }
+  .buttons button { height: auto; min-height: 0 }
+  .helpers { grid-area: 3 / 1 / auto / -1; flex-direction: row }
+  .helpers button { height: 2rem }
+}
+
 @media (prefers-reduced-motion: reduce) {
   .wanted::after { animation: none }
 }

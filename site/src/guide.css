@@ -25,3 +25,7 @@ small { color: inherit; font-size: 0.75rem; opacity: 0.8 }
   .guide { gap: 6px }
   .progress strong { display: none }
 }
+
+@media (orientation: landscape) and (max-width: 1020px) and (max-height: 500px) {
+  .score { font-size: 0.85rem; line-height: 1.2 }
+}

@@ -74,3 +74,9 @@
 @media (max-width: 640px) {
   .name { min-height: 2.2em; font-size: 0.85rem }
 }
+
+@media (orientation: landscape) and (max-width: 1020px) and (max-height: 500px) {
+  .key { flex-flow: row wrap; place-content: center; gap: 4px; height: 3.375rem; padding: 0 }
+  .name { width: 100%; min-height: 0; font-size: 0.9rem }
+  .chart { width: min(36px, 48%) }
+}

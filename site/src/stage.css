@@ -38,3 +38,23 @@
   .advice { top: 6px; right: 6px; left: 6px; max-width: none; padding: 6px 8px; font-size: 0.95rem }
   .how { top: 3.6rem; left: 8px; max-width: none; font-size: 0.7rem }
 }
+
+@media (orientation: landscape) and (max-width: 1020px) and (max-height: 500px) {
+  .stage {
+    /* The stage has the height that's left by the masthead above it, and the strip and keys below. */
+    --above: 2.5rem;
+    --below: 7.375rem;
+
+    grid-template: minmax(0, 1fr) / minmax(0, 1fr) 20rem;
+    height: max(100svh - var(--above) - var(--below), 10rem);
+
+    /* Scrolling to the stage brings the keys into sight too. */
+    scroll-margin-block: 4px var(--below);
+  }
+
+  .stage > :global(.gauges) { margin: 4px 4px 4px 0; padding: 6px 8px; font-size: 0.8rem }
+  .scene { min-height: 0 }
+  .scene svg { inset: 0; width: 86%; height: 100% }
+  .advice { inset: 6px 6px auto auto; max-width: 38%; padding: 4px 8px; font-size: 0.85rem }
+  .how { inset: auto 6px 4px auto; max-width: 6rem; font-size: 0.7rem; text-align: right; text-shadow: 0 0 3px #000, 0 0 3px #000 }
+}

@@ -137,8 +137,10 @@ test "a phone that's held sideways can play without scrolling" {
   }
 
   expect tab.count(css(".entry:not(.unheard)")) == 9
-  tab.tap("Learn Twinkle, Twinkle")
+
+  // Scrolling takes time. Without it, this tap would be ignored as a double press on high A.
   wait(1s)
+  tab.tap("Learn Twinkle, Twinkle")
   boxes = tab.bounding_boxes(css(".guide, .key, .needle, [aria-label=Breathe]"))
   expect boxes.size == 12 and boxes.all(box => is_on_screen(box, width, height))
   expect not tab.overflows_horizontally(css("html"))
@@ -180,4 +182,12 @@ test "on any sideways phone, all that playing needs is in sight, apart, and big 
   expect is_on_screen(tab.bounding_box(css(".needle")), width, height)
   expect tab.bounding_boxes(css(".key")).all(key => key.width >= 44.0 and key.height >= 44.0)
   expect not tab.overflows_horizontally(css("html, .gauges, .tuner p, .key, .panel"))
+}
+
+test "desktops, tablets and upright phones keep their tall keys and their column of gauges" {
+  (width, height) = each((1280, 800), (1280, 480), (1024, 768), (960, 600), (768, 1024), (390, 844))
+  tab = open_tab("/")
+  tab.resize(width, height)
+  expect tab.bounding_box(css(".tuner")).width == tab.bounding_box(css(".helpers")).width
+  expect tab.bounding_boxes(css(".key")).all(key => key.height > 80.0)
 }

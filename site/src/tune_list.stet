@@ -35,10 +35,11 @@ fn listen(tune: Tune) {
   show_stage()
 }
 
-fn learn(tune: Tune) {
+pub fn learn(tune: Tune) {
   player.learn(tune)
   show_stage()
 }
 
-// On a phone, this list is a long way below the piper.
+// On a phone, this list is a long way below the piper, and an invitation can push the keys out of
+// sight.
 fn show_stage() { Window.scroll_into_view("stage") }
