@@ -10,25 +10,12 @@ writes everything down, and shows you the fingers in slow motion. It synthesizes
 It's written in Stet, whose pages are experimental. It has only been tried in Chromium. The sound
 needs an https address or localhost.
 
-## Questions for the owner
-
-The spec is silent on these, so each says what the page does today.
-
-- **Should a tune outlast its tab?** It outlasts a reload, but only a link keeps it after that. The
-  page could reopen the latest tune, though two tabs would then have to share one.
-- **Should the sound skip notes to keep up?** It never does while the pipe sounds, so it can lag.
-  After ten seconds of heavy keys, it's 0.7 s behind at 20 keys a second, and 3 s behind at 25. Notes
-  that are still waiting when the groan ends are written in black, but never heard.
-- **Should the pipe play on in a hidden tab?** It stops at once, with no groan, and so does a
-  recital. The bag could be driven by a timer instead.
-- **Should the number pad play?** Only the top row's numbers do.
-
 ## Playing
 
 | To | Use |
 |-|-|
 | Breathe | Space, or **Breathe**. The first breath starts the pipe, and it needs another about every five seconds |
-| Play the nine notes | 1 to 9, the home row from A to L, or the keys on the screen |
+| Play the nine notes | 1 to 9 on the top row or the number pad, the home row from A to L, or the keys on the screen |
 | Accent a note | **Light**, **Firm** or **Heavy**, or hold Shift for a heavy one |
 | Keep the pressure steady | Drag sideways on the piper, or use ← and →. Keep the needle in the green |
 | Stop | Esc, or **Stop**, which lets the air out |
@@ -49,10 +36,9 @@ A few things are less obvious:
   Afterward each is as you last left it. Any melody key takes over, by way of your own last note, so
   that its ornament is the one that's written down.
 - In a lesson, the tune chooses each right note's accent, unless you hold Shift.
-- When notes come faster than they can be played, they queue and hurry, down to 12 ms each.
-- Hiding the tab silences the pipe.
-- Your transcript outlasts a reload, but not the closing of its tab, so **Share** a tune to keep it.
-  The latest **Clear** can be undone for ten seconds, which keeps any notes that you've played since.
+- The number pad's 1 to 9 play with Num Lock on or off, and never move the arm. Shift makes them
+  heavy where the browser reports it, which on Windows it may not. The pad's other keys play nothing.
+- The latest **Clear** can be undone for ten seconds, which keeps any notes that you've played since.
 - If the browser refuses the clipboard, or has none, **Share** shows the link in a field, to be copied
   by hand. That holds the tune as it was then, until you close it or press **Share** again.
 - On a phone that's held sideways, the piper, the gauges, the accents or the lesson's strip, and the
@@ -60,6 +46,15 @@ A few things are less obvious:
   1,020 × 500, and it's tested down to 568 × 320.
 - The ornaments are the traditional movements, but they're chosen by a small table, and a piper
   would often choose otherwise.
+
+## Limits
+
+- **A tune doesn't outlast its tab,** though it outlasts a reload. **Share** it to keep it as a link.
+- **The sound never skips a note to keep up,** so it can lag. Notes that come too fast queue and
+  hurry, down to 12 ms each. After ten seconds of heavy keys, it's 0.7 s behind at 20 keys a second,
+  and 3 s behind at 25. Notes that are still waiting when the groan ends are written in black, but
+  never heard.
+- **A hidden tab stops at once,** with no groan, and so does a recital.
 
 ## The ornaments
 
