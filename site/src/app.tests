@@ -10,7 +10,7 @@ test "the number keys, the home row and the keys on the screen all play" {
   for key in "asdfghjkl".chars { tab.press("{key}") }
   tab.click("Play D")
   tab.press_in("Play Low G", "enter")
-  expect letters(tab) == "GABCDEFGA" + "GABCDEFGA" + "DG"
+  expect letters(tab) == "LG LA B C D E F HG HA ".repeat(2) + "D LG"
   expect tab.texts(css(".key.held .name")) == ["Low G"]
 }
 
@@ -72,7 +72,7 @@ test "removing the ornaments leaves what was pressed, and they can be put back" 
   play(tab, "2266")
   expect tab.count(css(".graces")) == 4
   tab.click("Remove ornaments")
-  expect tab.count(css(".graces")) == 0 and letters(tab) == "AAEE"
+  expect tab.count(css(".graces")) == 0 and letters(tab) == "LA LA E E"
   expect tab.texts(css(".tally")) == ["4 notes, exactly as pressed"]
   tab.click("Restore ornaments")
   expect tab.count(css(".graces")) == 4
@@ -111,9 +111,9 @@ test "a long transcript draws its newest notes, and the rest when they're asked 
   tab = open_tab("/")
   play(tab, "12" + "3456".repeat(38))
   wait(5s)
-  expect letters(tab) == "DE" + "BCDE".repeat(37)
+  expect letters(tab) == "D E" + " B C D E".repeat(37)
   tab.click("4 earlier")
-  expect letters(tab) == "GA" + "BCDE".repeat(38)
+  expect letters(tab) == "LG LA" + " B C D E".repeat(38)
 }
 
 test "it fits a phone, and a tap is one note" {
@@ -123,7 +123,7 @@ test "it fits a phone, and a tap is one note" {
   tab.visit("/")
   tab.tap("Learn Scotland the Brave")
   for _ in 0..2 { tab.tap("Play Low A") }
-  expect letters(tab) == "AA"
+  expect letters(tab) == "LA LA"
   expect not tab.overflows_horizontally(css("html, .gauges, .keys, .panel"))
 }
 

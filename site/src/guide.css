@@ -16,7 +16,7 @@ ol {
   mask: linear-gradient(to right, #000 80%, transparent);
 }
 
-li { display: grid; flex: none; margin: 0; padding: 4px 0 4px 9px; border-radius: 7px; background: var(--edge); line-height: 1.1 }
+li { display: grid; flex: none; min-width: 30px; margin: 0; padding: 4px 0 4px 9px; border-radius: 7px; background: var(--edge); line-height: 1.1 }
 li:first-child { background: var(--green); color: var(--night) }
 b { font-size: 1.2rem }
 small { color: inherit; font-size: 0.75rem; opacity: 0.8 }

@@ -15,7 +15,7 @@ test "the guide waits for the right note, and a slip is still played and written
   expect upcoming(tab) == "2266776" and wanted_key(tab) == ["Low A"]
   play(tab, "229")
   expect upcoming(tab) == "6677655" and wanted_key(tab) == ["E"]
-  expect letters(tab) == "AAA" and tab.has_text(css(".progress"), "2 of 42")
+  expect letters(tab) == "LA LA HA" and tab.has_text(css(".progress"), "2 of 42")
   tab.click("Leave tune")
   expect wanted_key(tab) == [] and tab.is_visible("Firm")
 }
@@ -97,4 +97,18 @@ test "a key counts while the pipe is still striking in" {
   play(tab, "2")
   expect reading(tab) == "Striking in" and entry(tab, 1) == "Grace note to Low A"
   expect upcoming(tab) == "2667765"
+}
+
+test "the strip tells the low notes from the high ones" {
+  tab = open_tab("/")
+  tab.click("Learn Scotland the Brave")
+  expect tab.texts(css(".guide li small"))[..9].join(" ") == "E LA LA B C LA C E HA"
+  expect tab.texts(css(".guide li b"))[..9].join("") == "622342469"
+}
+
+test "the shortest note in the strip has room for two letters" {
+  tab = open_tab("/#tune=G1_A1_g1_a1")
+  tab.click("Learn it")
+  expect tab.texts(css(".guide li small")) == ["LG", "LA", "HG", "HA"]
+  expect not tab.overflows_horizontally(css(".guide li"))
 }

@@ -35,8 +35,10 @@ pub fn play(tab: BrowserTab, numbers: Str) {
   for number in numbers.chars { tab.press("{number}") }
 }
 
-// The letters under the transcript's melody notes.
-pub fn letters(tab: BrowserTab) -> Text { tab.texts(css(".sheet .melody text")).join("") }
+// The letters under the transcript's melody notes, as in "LA B C".
+pub fn letters(tab: BrowserTab) -> Text { tab.texts(css(".sheet .melody text")).join(" ") }
+
+pub fn note_count(tab: BrowserTab) -> Int { tab.count(css(".sheet .melody")) }
 
 // What a screen reader calls the transcript's entry at `position`, counting from 1.
 pub fn entry(tab: BrowserTab, position: Int) -> Text { tab.name_of(css("#entry-{position - 1}")) }

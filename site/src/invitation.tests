@@ -1,5 +1,5 @@
 import test_tabs { becomes_true, css, open_tab, wait }
-import ./helpers { FakeSpeaker, entry, letters, play, reading, struck_in }
+import ./helpers { FakeSpeaker, entry, letters, note_count, play, reading, struck_in }
 import ./speaker { Speaker }
 
 with test_tabs, Speaker = FakeSpeaker {}
@@ -12,11 +12,11 @@ test "playing it back keeps the rhythm, and leaves the player's transcript alone
   play(tab, "6")
   tab.click("Play back")
   wait(2500ms)
-  expect letters(tab) == "A"
+  expect letters(tab) == "LA"
   wait(500ms)
-  expect letters(tab) == "AE"
+  expect letters(tab) == "LA E"
   tab.click("Back to yours")
-  expect letters(tab) == "AE" and tab.is_visible("Your transcript")
+  expect letters(tab) == "LA E" and tab.is_visible("Your transcript")
 }
 
 test "a friend who opens the link can hear the tune, or learn it" {
@@ -31,7 +31,7 @@ test "a friend who opens the link can hear the tune, or learn it" {
   expect friend.is_visible("Someone has sent you a tune of 2 notes.")
   friend.click("Hear it")
   wait(2s)
-  expect letters(friend) == "AA" and entry(friend, 2) == "Birl to Low A"
+  expect letters(friend) == "LA LA" and entry(friend, 2) == "Birl to Low A"
   friend.click("Learn it")
   expect friend.texts(css(".guide li b")) == ["2", "2"]
 }
@@ -51,7 +51,7 @@ test "a link that's too quick to play is slowed down, and the air lasts until it
 
   // The first birl is six notes, and the others are four, at 20 ms a note.
   wait(2s)
-  expect 24 <= letters(tab).size <= 27 and reading(tab) == "In tune"
+  expect 24 <= note_count(tab) <= 27 and reading(tab) == "In tune"
   wait(2200ms)
-  expect letters(tab).size == 50 and reading(tab) == "Groaning"
+  expect note_count(tab) == 50 and reading(tab) == "Groaning"
 }

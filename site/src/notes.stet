@@ -5,15 +5,15 @@ import json { Json }
 // The scale is in just intonation over a low A of 480 Hz, which is why each note locks with the
 // drones, and why a small bend is so easy to hear.
 pub table Note | label: Str | letter: Str | hertz: Int {
-  low_g        | "Low G"    | "G"         | 420
-  low_a        | "Low A"    | "A"         | 480
+  low_g        | "Low G"    | "LG"        | 420
+  low_a        | "Low A"    | "LA"        | 480
   b            | "B"        | "B"         | 540
   c            | "C"        | "C"         | 600
   d            | "D"        | "D"         | 640
   e            | "E"        | "E"         | 720
   f            | "F"        | "F"         | 800
-  high_g       | "High G"   | "G"         | 840
-  high_a       | "High A"   | "A"         | 960
+  high_g       | "High G"   | "HG"        | 840
+  high_a       | "High A"   | "HA"        | 960
 }
 
 claim Note.all.size == 9

@@ -1,5 +1,5 @@
 import test_tabs { css, open_tab, wait }
-import ./helpers { FakeSpeaker, letters }
+import ./helpers { FakeSpeaker, letters, note_count }
 import ./ornaments
 import ./synth { Cue }
 
@@ -26,13 +26,13 @@ fn check_session(deeds: [Deed]) {
   tab = open_tab("/")
   tab.set_frame_rate(10)
   tab.press("space")
-  var pressed = ""
+  var pressed = List<Text>()
   for deed in deeds {
     match deed {
       :press(note) => {
         tab.click("Play {note.label}")
-        pressed.add(note.letter)
-        expect letters(tab) == pressed
+        pressed.push(note.letter)
+        expect letters(tab) == pressed.join(" ")
       }
       :breathe => tab.press("space")
       :stop => tab.press("escape")
@@ -42,11 +42,11 @@ fn check_session(deeds: [Deed]) {
       }
       :clear => if tab.is_visible("Clear") and tab.is_enabled("Clear") {
         tab.click("Clear")
-        pressed = ""
+        pressed.clear()
       }
     }
 
-    count = letters(tab).size
+    count = note_count(tab)
     if count > 0 and deed is :press(_) | :listen {
       tab.click(css("#entry-{count - 1}"))
       expect tab.texts(css(".steps button")) == last_sounded(Speaker.cues)

@@ -15,9 +15,9 @@ fn listening_to(title: Str) -> BrowserTab {
 test "the piper strikes in, plays the whole tune in tune, and stops" {
   tab = listening_to("Ode to Joy")
   wait(8s)
-  expect reading(tab) == "In tune" and letters(tab) == "CCDEEDCBAABCCBB"
+  expect reading(tab) == "In tune" and letters(tab) == "C C D E E D C B LA LA B C C B B"
   wait(10s)
-  expect letters(tab) == "CCDEEDCBAABCCBB" + "CCDEEDCBAABCBAA"
+  expect letters(tab) == "C C D E E D C B LA LA B C C B B " + "C C D E E D C B LA LA B C B LA LA"
   expect Speaker.cues.count(cue => cue is :play(_)) == 30
   expect reading(tab) == "Silent" and tab.is_visible("Listen to Ode to Joy")
   expect tab.attribute("Auto breath", "aria-pressed") == "false"
@@ -29,12 +29,12 @@ test "a key takes the pipe over, and the player's transcript has none of the pip
   play(tab, "3")
   tab.click("Listen to Ode to Joy")
   wait(1500ms)
-  expect letters(tab) == "CC"
+  expect letters(tab) == "C C"
   play(tab, "3")
   cues = Speaker.cues.filter(cue => cue is not :pressure(_))
   expect cues[cues.size - 2..] == [:rest_on(:b), :play(Press { note: :b, accent: :light })]
   wait(1s)
-  expect letters(tab) == "BB" and entry(tab, 2) == "Strike to B"
+  expect letters(tab) == "B B" and entry(tab, 2) == "Strike to B"
   expect reading(tab) != "Groaning" and tab.attribute("Auto arm", "aria-pressed") == "false"
 }
 
@@ -61,7 +61,7 @@ test "a second tune replaces the first, and the player's helpers come back after
   wait(2s)
   tab.click("Listen to Twinkle, Twinkle")
   wait(2s)
-  expect letters(tab) == "AAE"
+  expect letters(tab) == "LA LA E"
   tab.click("Back to yours")
   expect letters(tab) == "" and reading(tab) == "Groaning"
   expect tab.texts(css(".helpers [aria-pressed=true]")) == ["Auto breath"]
@@ -72,7 +72,7 @@ test "a tune that's chosen during a groan waits for it" {
   tab.press("escape")
   tab.click("Listen to Amazing Grace")
   wait(4500ms)
-  expect letters(tab) == "AD"
+  expect letters(tab) == "LA D"
 }
 
 test "a bag that's left to empty ends the recital, and the player's next breath still counts" {

@@ -11,14 +11,14 @@ test "a tune that's cleared by mistake can be brought back" {
   tab.click("Clear")
   expect letters(tab) == ""
   tab.click("Undo")
-  expect letters(tab) == "ABC"
+  expect letters(tab) == "LA B C"
 }
 
 test "a tune outlasts a reload" {
   tab = open_tab("/")
   play(tab, "234")
   tab.reload()
-  expect letters(tab) == "ABC"
+  expect letters(tab) == "LA B C"
 }
 
 test "a pause saves the tune, in case the tab crashes" {
@@ -29,6 +29,14 @@ test "a pause saves the tune, in case the tab crashes" {
   expect saved.starts_with(
     `{"opening":"e","strokes":[{"press":{"note":"d","accent":"firm"},"at_ms":`
   )
+}
+
+test "a saved tune names its notes, and not their letters" {
+  tab = open_blank_tab()
+  stroke = `{"press":{"note":"high_g","accent":"firm"},"at_ms":0,"is_heard":true}`
+  tab.store(:session, "transcript", `{"opening":"low_a","strokes":[` + stroke + "]}")
+  tab.visit("/")
+  expect letters(tab) == "HG"
 }
 
 test "a saved tune that can't be read leaves a pipe that works" {
@@ -47,7 +55,7 @@ test "a cleared tune stays cleared, and only the latest Clear can be undone" {
   }
 
   tab.click("Undo")
-  expect letters(tab) == "CD" and not tab.is_visible("Undo")
+  expect letters(tab) == "C D" and not tab.is_visible("Undo")
   tab.click("Clear")
   tab.reload()
   expect letters(tab) == "" and tab.texts(css(".key.held .name")) == ["D"]
