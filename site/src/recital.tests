@@ -1,5 +1,5 @@
 import test_tabs { BrowserTab, becomes_true, css, open_tab, wait }
-import ./helpers { FakeSpeaker, entry, letters, play, reading, struck_in }
+import ./helpers { FakeSpeaker, entry, letters, note_count, play, reading, struck_in }
 import ./notes { Press }
 import ./speaker { Speaker }
 
@@ -21,6 +21,17 @@ test "the piper strikes in, plays the whole tune in tune, and stops" {
   expect Speaker.cues.count(cue => cue is :play(_)) == 30
   expect reading(tab) == "Silent" and tab.is_visible("Listen to Ode to Joy")
   expect tab.attribute("Auto breath", "aria-pressed") == "false"
+}
+
+test "the piper's notes were played, even once he has stopped, and the player's were pressed" {
+  tab = listening_to("Twinkle, Twinkle")
+  expect becomes_true(10s, () => note_count(tab) == 7)
+  expect tab.texts(css(".tally")) == ["7 notes played, 9 grace notes added"]
+  tab.press("escape")
+  tab.click("Remove ornaments")
+  expect tab.texts(css(".tally")) == ["7 notes, exactly as played"]
+  play(tab, "3")
+  expect tab.texts(css(".tally")) == ["1 note, exactly as pressed"]
 }
 
 test "a key takes the pipe over, and the player's transcript has none of the piper's notes" {

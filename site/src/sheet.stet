@@ -132,9 +132,10 @@ view Paper() {
 
 fn tally() -> Text {
   if @entries.is_empty() { return "Melody in black, grace notes in red" }
-  pressed = @entries.size.with_noun("note", "notes")
-  if not @shows_ornaments { return "{pressed}, exactly as pressed" }
-  "{pressed} pressed, {player.shown.grace_count().with_noun("grace note", "grace notes")} added"
+  count = @entries.size.with_noun("note", "notes")
+  verb = if recital.latest is none { "pressed" } else { "played" }
+  if not @shows_ornaments { return "{count}, exactly as {verb}" }
+  "{count} {verb}, {player.shown.grace_count().with_noun("grace note", "grace notes")} added"
 }
 
 fn describe(entry: Entry) -> Text {
