@@ -101,6 +101,8 @@ just that press to the melody and changes nothing before it, and that writing ol
 keeps each as it was. The compiler checks that notes are written only by the keys' handlers, a
 recital, Undo and the opening of the page. That each key is written once, that Undo and a reload
 bring back the right presses, and that the staff draws what's written, is only tested.
+test/number_pad.py holds down the pad's keys and the top row's in Chromium, with the focus on either
+slider or on a key.
 
 ### The sound
 

@@ -29,6 +29,12 @@ fn reading(pipe: bag.Bag) -> Text {
   "{cents.abs().to_fixed(0)} cents {if cents < 0.0 { "flat" } else { "sharp" }}"
 }
 
+// With Num Lock off, the pad's keys have names such as "ArrowLeft" and "Home". A slider obeys those
+// even with Ctrl held, when the page leaves the key to the browser.
+fn ignore_number_pad(event: KeyEvent) {
+  if event.code.starts_with("Numpad") and event.key.size > 1 { event.prevent_default() }
+}
+
 pub view Gauges() {
   <div class="gauges">
     <Tuner/>
@@ -41,6 +47,7 @@ pub view Gauges() {
         max={bag.full_squeeze}
         value={Int(wind.squeeze)}
         on.input={wind.set_squeeze(value)}
+        on.keydown={ignore_number_pad(event)}
       />
     </div>
     <AirGauge/>

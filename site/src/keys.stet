@@ -11,8 +11,12 @@ const home_row: List<Text> = [
 
 pub fn number_of(note: Note) -> Int { Int(note) + 1 }
 
+// A key on the number pad has the same code with Num Lock on or off.
 pub fn note_for(code: Str) -> Note? {
-  Note.all.first_where(note => code == "Digit{number_of(note)}" or code == home_row[Int(note)])
+  Note.all.first_where(note => {
+    number = number_of(note)
+    code == "Digit{number}" or code == "Numpad{number}" or code == home_row[Int(note)]
+  })
 }
 
 pub view Keys() {
@@ -23,7 +27,8 @@ pub view Keys() {
   </div>
 }
 
-// A note starts as the key goes down. A click with no pointer behind it comes from the keyboard.
+// A note starts as the key goes down. A click with no pointer behind it comes from the keyboard,
+// but on the number pad only 1 to 9 play, so its Enter mustn't click.
 view Key(note: Note) {
   <button
     class="key plain"
@@ -32,6 +37,7 @@ view Key(note: Note) {
     aria-label="Play {note.label}"
     on.pointerdown={if event.button == 0 { player.press(note, event.shift) }}
     on.click={if event.click_count == 0 { player.press(note, event.shift) }}
+    on.keydown={if event.code == "NumpadEnter" { event.prevent_default() }}
   >
     <Flicks key={player.shown.entries.size} note={note}/>
     <span class="name">{note.label}</span>
