@@ -9,7 +9,8 @@ pub fn of(entry: Entry) -> List<Fingering> {
     == [entry.previous] + entry.ornament.graces + [entry.press.note]
 
   // The melody notes are fingered in full, and each grace note leads to the step after it.
-  claim result[0].leads_to is none and result[result.size - 1].leads_to is none
+  claim result[0] == Fingering { note: entry.previous }
+  claim result[result.size - 1] == Fingering { note: entry.press.note }
   claim every i in 1..result.size - 1 { result[i].leads_to == result[i + 1].note }
 
   spec previous = entry.previous
