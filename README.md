@@ -47,6 +47,43 @@ A few things are less obvious:
 - The ornaments are the traditional movements, but they're chosen by a small table, and a piper
   would often choose otherwise.
 
+## Practising
+
+**Learn** begins a lesson on the whole tune at 100%. It waits for each note, and has four controls.
+
+| Control | What it does |
+|-|-|
+| **Part** | Chooses the whole tune or one phrase. A link's phrases are eights, and then any remainder |
+| **Speed** | 50%, 75% or 100%. It stretches the notes and every time below, but never grace notes |
+| **Hear** | Has the piper play the part at that speed. Other recitals keep their own |
+| **Play in time** | Starts a *run*, in which you play the part to a drum |
+
+Each of them restarts the lesson, and **Again** keeps the part and the speed.
+
+- A run ends any recital, shows your transcript, and takes a breath if the bag is empty. After that
+  the bag is your job, with your own helpers.
+- Once the pipe has struck in, the drum counts four beats, and then taps each beat until the run
+  ends. A link has only the count, at 500 ms a beat. The drum obeys Volume.
+- The first note is due on the fifth beat, except that Scotland the Brave's opening E comes half a
+  beat sooner. The rest follow by their lengths. The strip and the lit key follow the clock.
+- A key counts for the earliest unplayed note of its pitch that's due within 240 ms either way, and
+  takes its accent unless you hold Shift. Within 90 ms it's on time, and otherwise early or late.
+  Both limits are inclusive. Only a key that counts can be in tune.
+- Any other key is a slip, except before the first note's window opens, when it isn't judged. A note
+  that gets no key is missed.
+- The run ends when the last note's length and window are both over, and the pipe plays on. You get
+  a score, and each note's verdict. After a whole tune of several phrases, **Practise phrase N**
+  chooses the one with most notes not on time, if there are any, and the earliest in a tie.
+- A run is abandoned if the bag empties, the tab is hidden, a recital starts, or you use Stop, Part,
+  Speed, Learn or Leave tune. The drum stops, there's no score, and any lesson waits at its first note.
+
+Three rules always hold:
+
+- A finished run gives each note exactly one verdict, and no key counts for two notes.
+- Nothing that you play moves the beat, and the drum and the notes never drift apart, at any speed.
+- In a run, the pipe plays and writes just what you press, with its ornaments, and never a note that
+  you missed.
+
 ## Limits
 
 - **A tune doesn't outlast its tab,** though it outlasts a reload. **Share** it to keep it as a link.
