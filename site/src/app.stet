@@ -3,6 +3,7 @@ import widgets/toasts
 import ./guide
 import ./invitation
 import ./keys
+import ./lesson_controls
 import ./player
 import ./recital
 import ./sheet
@@ -73,6 +74,7 @@ view Page() {
       <stage.Stage/>
       if player.lesson is some(lesson) { <guide.Guide lesson={lesson}/> } else { <keys.Accents/> }
       <keys.Keys/>
+      if player.lesson is some(lesson) { <lesson_controls.LessonControls lesson={lesson}/> }
       <sheet.Sheet/>
     </div>
     <div class="lessons">

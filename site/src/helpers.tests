@@ -42,3 +42,9 @@ pub fn note_count(tab: BrowserTab) -> Int { tab.count(css(".sheet .melody")) }
 
 // What a screen reader calls the transcript's entry at `position`, counting from 1.
 pub fn entry(tab: BrowserTab, position: Int) -> Text { tab.name_of(css("#entry-{position - 1}")) }
+
+// The letters in the lesson's strip.
+pub fn strip(tab: BrowserTab) -> Text { tab.texts(css(".guide li small")).join(" ") }
+
+// How far the lesson has got, as in "0 of 7".
+pub fn progress(tab: BrowserTab) -> Text { tab.texts(css(".progress span")).join("") }

@@ -3,7 +3,7 @@ import router
 import ./recital
 import ./sharing
 import ./tune_list
-import ./tunes { Tune }
+import ./tunes
 
 pub view Invitation() {
   match sharing.from_fragment(router.fragment()) {
@@ -12,7 +12,7 @@ pub view Invitation() {
       "This link's tune is damaged. Ask for it again, or play your own."
     </p>
     :tune(beats) => {
-      tune = Tune { title: "A friend's tune", about: "", beats }
+      tune = tunes.homemade("A friend's tune", beats)
       <div class="alert invitation">
         <p>"Someone has sent you a tune of {beats.size.with_noun("note", "notes")}."</p>
         <button class="primary small" on.click={recital.start(tune)}>"Hear it"</button>

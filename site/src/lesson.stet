@@ -1,28 +1,32 @@
-// A player's progress through a tune. It waits for each note, so there's no tempo to keep up with.
+// A player's progress through part of a tune. It waits for each note, so there's no tempo to keep
+// up with.
 import ./notation { Beat }
 import ./notes { Note }
-import ./tunes { Tune }
+import ./tunes { Part, Tune }
 
 pub type Lesson {
   pub readonly tune: Tune,
+  pub readonly part: Part,
+  pub readonly beats: List<Beat>,
   pub readonly played: Int = 0,
   pub readonly in_tune: Int = 0,
   pub readonly slips: Int = 0,
 }
-  claim 0 <= @in_tune <= @played <= @tune.beats.size
+  claim 0 <= @in_tune <= @played <= @beats.size
 
-pub fn Lesson.new(tune: Tune) -> Lesson {
+pub fn Lesson.new(tune: Tune, part: Part) -> Lesson {
   claim result.tune == tune and result.played == 0 and result.slips == 0
+  claim result.part == part and result.beats == tune.beats(part)
 
-  Lesson { tune }
+  Lesson { tune, part, beats: tune.beats(part) }
 }
 
 // This is none once the tune is over.
 pub fn Lesson.next(self) -> Beat? {
-  claim (result is none) == (@played == @tune.beats.size)
-  claim if result is some(beat) { beat == @tune.beats[@played] }
+  claim (result is none) == (@played == @beats.size)
+  claim if result is some(beat) { beat == @beats[@played] }
 
-  @tune.beats.get(@played)
+  @beats.get(@played)
 }
 
 pub fn Lesson.hear(edit self, note: Note, is_steady: Bool) {
@@ -33,7 +37,7 @@ pub fn Lesson.hear(edit self, note: Note, is_steady: Bool) {
   // Until then, each note is either a step or a slip, and only a steady step counts as in tune.
   claim if old @next() is not none { @played + @slips == old @played + old @slips + 1 }
   claim @in_tune == old @in_tune + (if is_steady { @played - old @played } else { 0 })
-  claim @tune == old @tune
+  claim @tune == old @tune and @part == old @part and @beats == old @beats
 
   wanted = @next() else return
   if wanted.press.note != note {

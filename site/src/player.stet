@@ -6,7 +6,7 @@ import ./notes { Accent, Note, Press }
 import ./recital
 import ./speaker { Speaker }
 import ./transcript { Transcript }
-import ./tunes { Tune }
+import ./tunes { Part, Tune }
 import ./volume
 import ./wind
 
@@ -49,10 +49,12 @@ fn usual_accent(note: Note) -> Accent {
   if @wanted is some(wanted) and wanted.note == note { wanted.accent } else { @accent }
 }
 
-pub fn learn(tune: Tune) {
+pub fn learn(tune: Tune, part: Part = :whole) {
   if recital.playing is not none { stop() }
-  @lesson = Lesson(tune)
+  begin_lesson(tune, part)
 }
+
+pub fn begin_lesson(tune: Tune, part: Part) { @lesson = Lesson(tune, part) }
 
 pub fn leave_lesson() { @lesson = none }
 

@@ -22,7 +22,7 @@ pub fn start(tune: Tune) {
   @latest = Recital { title: tune.title, written: Transcript(player.shown.last_note()) }
   wind.borrow_helpers()
   if not wind.pipe.is_alive() { player.breathe() }
-  perform(tune.beats)
+  perform(tune.beats(:whole))
 }
 
 action perform(beats: List<Beat>) {

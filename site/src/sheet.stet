@@ -7,7 +7,7 @@ import ./sharing
 import ./staff
 import ./study
 import ./transcript { Entry }
-import ./tunes { Tune }
+import ./tunes
 
 // Drawing thousands of notes would make each key slow, so the older ones wait to be asked for.
 const notes_at_a_time = 150
@@ -47,11 +47,7 @@ view OwnTools() {
 }
 
 fn play_back() {
-  recital.start(Tune {
-    title: "Your tune, played back",
-    about: "",
-    beats: sharing.beats_of(@entries),
-  })
+  recital.start(tunes.homemade("Your tune, played back", sharing.beats_of(@entries)))
 }
 
 // A browser may never answer, and that mustn't hold up the next Share.

@@ -1,23 +1,32 @@
 // The tunes that come with the page, from easiest to hardest.
 import ./notation { Beat, Length }
 
-pub data Tune { key title: Text, about: Text, beats: List<Beat> }
+pub data Tune { key title: Text, about: Text, phrases: List<List<Beat>> }
 
+// Phrases are numbered from 1.
+pub type Part = whole | phrase(Int)
+
+// Each line is a phrase.
 pub const book: List<Tune> = [
   tune("Twinkle, Twinkle", "Nearly every note repeats", 480, """
-    .A1 A1 .e1 e1  .f1 f1 !e2  .d1 d1 .c1 c1  .B1 B1 !A2
-    .e1 e1 .d1 d1  .c1 c1 !B2  .e1 e1 .d1 d1  .c1 c1 !B2
-    .A1 A1 .e1 e1  .f1 f1 !e2  .d1 d1 .c1 c1  .B1 B1 !A3
+    .A1 A1 .e1 e1  .f1 f1 !e2
+    .d1 d1 .c1 c1  .B1 B1 !A2
+    .e1 e1 .d1 d1  .c1 c1 !B2
+    .e1 e1 .d1 d1  .c1 c1 !B2
+    .A1 A1 .e1 e1  .f1 f1 !e2
+    .d1 d1 .c1 c1  .B1 B1 !A3
     """),
   tune("Ode to Joy", "One step at a time", 220, """
-    .c2 c2 .d2 e2  !e2 d2 .c2 B2  .A2 A2 .B2 c2  !c3 B1 !B4
-    .c2 c2 .d2 e2  !e2 d2 .c2 B2  .A2 A2 .B2 c2  !B3 .A1 !A6
+    .c2 c2 .d2 e2  !e2 d2 .c2 B2
+    .A2 A2 .B2 c2  !c3 B1 !B4
+    .c2 c2 .d2 e2  !e2 d2 .c2 B2
+    .A2 A2 .B2 c2  !B3 .A1 !A6
     """),
   tune("Amazing Grace", "Long notes, for a steady arm", 370, """
-    .A2  !d4 .f1 d1  !f4 .e2  !d4 .B2  .A4 A2
-    !d4 .f1 d1  !f4 .e2  !a10 f2
-    !a3 f1 a1 f1  !d4 .A2  .B3 d1 .d1 B1  .A4 A2
-    !d4 .f1 d1  !f4 .e2  !d8
+    .A2  !d4 .f1 d1  !f4 .e2  !d4 .B2  .A4
+    A2  !d4 .f1 d1  !f4 .e2  !a10
+    f2  !a3 f1 a1 f1  !d4 .A2  .B3 d1 .d1 B1  .A4
+    A2  !d4 .f1 d1  !f4 .e2  !d8
     """),
   tune("Scotland the Brave", "A march, with all the trimmings", 165, """
     .e2  .A4 !A3 B1 !c2 A2 !c2 e2  !a4 !a4 a2 e2 !c2 A2
@@ -28,5 +37,28 @@ pub const book: List<Tune> = [
 ]
 
 fn tune(title: Str, about: Str, unit_ms: Length, text: Str) -> Tune {
-  Tune { title, about, beats: notation.read(text, unit_ms) else panic("{title} is misspelled") }
+  phrases =
+    text.lines().map(line => notation.read(line, unit_ms) else panic("{title} is misspelled"))
+  Tune { title, about, phrases }
+}
+
+const notes_a_phrase = 8
+
+// A player's tune doesn't say where its phrases end.
+pub fn homemade(title: Str, beats: [Beat]) -> Tune {
+  claim result.beats(:whole) == beats
+
+  var phrases = List<List<Beat>>()
+  for start in 0..beats.size by notes_a_phrase {
+    phrases.push(beats[start..min(start + notes_a_phrase, beats.size)])
+  }
+
+  Tune { title, about: "", phrases }
+}
+
+pub fn Tune.beats(self, part: Part) -> List<Beat> {
+  match part {
+    :whole => @phrases.flat_map(phrase => phrase)
+    :phrase(number) => @phrases[number - 1]
+  }
 }
