@@ -13,7 +13,12 @@ pub view Guide(lesson: Lesson) {
         <strong>"You played {@phrase_of}“{lesson.tune.title}”! "</strong>
         "{lesson.in_tune} of {@total} notes were in tune, with {lesson.slips.with_noun("slip", "slips")}."
       </p>
-      <button class="small" on.click={player.learn(lesson.tune, part: lesson.part)}>"Again"</button>
+      <button
+        class="small"
+        on.click={player.learn(lesson.tune, part: lesson.part, speed: lesson.speed)}
+      >
+        "Again"
+      </button>
     } else {
       <p class="progress">
         <strong>{lesson.tune.title}</strong><span>"{lesson.played} of {@total}"</span>

@@ -14,8 +14,8 @@ pub FakeSpeaker is Speaker {
 }
 
 // Opens the page, and takes the first breath.
-pub fn struck_in() -> BrowserTab {
-  tab = open_tab("/")
+pub fn struck_in(address: Str = "/") -> BrowserTab {
+  tab = open_tab(address)
   tab.press("space")
   wait(2500ms)
   tab

@@ -2,11 +2,13 @@
 // up with.
 import ./notation { Beat }
 import ./notes { Note }
+import ./speed { Speed }
 import ./tunes { Part, Tune }
 
 pub type Lesson {
   pub readonly tune: Tune,
   pub readonly part: Part,
+  pub readonly speed: Speed,
   pub readonly beats: List<Beat>,
   pub readonly played: Int = 0,
   pub readonly in_tune: Int = 0,
@@ -14,11 +16,19 @@ pub type Lesson {
 }
   claim 0 <= @in_tune <= @played <= @beats.size
 
-pub fn Lesson.new(tune: Tune, part: Part) -> Lesson {
+pub fn Lesson.new(tune: Tune, part: Part, speed: Speed) -> Lesson {
   claim result.tune == tune and result.played == 0 and result.slips == 0
-  claim result.part == part and result.beats == tune.beats(part)
+  claim result.part == part and result.beats == tune.beats(part) and result.speed == speed
 
-  Lesson { tune, part, beats: tune.beats(part) }
+  Lesson { tune, part, speed, beats: tune.beats(part) }
+}
+
+// As in "Ode to Joy, phrase 2, at 75%". The whole tune at full speed has just its title.
+pub fn Lesson.title(self) -> Text {
+  var title = @tune.title
+  if @part is :phrase(number) { title += ", phrase {number}" }
+  if @speed != :full { title += ", at {@speed.percent}%" }
+  title
 }
 
 // This is none once the tune is over.
@@ -37,7 +47,7 @@ pub fn Lesson.hear(edit self, note: Note, is_steady: Bool) {
   // Until then, each note is either a step or a slip, and only a steady step counts as in tune.
   claim if old @next() is not none { @played + @slips == old @played + old @slips + 1 }
   claim @in_tune == old @in_tune + (if is_steady { @played - old @played } else { 0 })
-  claim @tune == old @tune and @part == old @part and @beats == old @beats
+  claim identical(self, Lesson { ..old self, played: @played, in_tune: @in_tune, slips: @slips })
 
   wanted = @next() else return
   if wanted.press.note != note {

@@ -1,11 +1,20 @@
 // The row below the keys that chooses what to practise, and how.
 import ./lesson { Lesson }
 import ./player
+import ./recital
+import ./speed { Speed }
 
 pub view LessonControls(lesson: Lesson) {
   <div class="controls" role="group" aria-label="Lesson">
     <PartChoice lesson={lesson}/>
+    <SpeedChoice lesson={lesson}/>
+    <button class="small" on.click={hear(lesson)}>"Hear"</button>
   </div>
+}
+
+fn hear(lesson: Lesson) {
+  player.restart_lesson()
+  recital.start_at(lesson.speed, lesson.title(), lesson.beats)
 }
 
 // The whole tune is option 0.
@@ -13,7 +22,11 @@ view PartChoice(lesson: Lesson) {
   live phrase_count = lesson.tune.phrases.size
 
   fn choose(number: Int) {
-    player.begin_lesson(lesson.tune, if number == 0 { :whole } else { :phrase(number) })
+    player.begin_lesson(
+      lesson.tune,
+      if number == 0 { :whole } else { :phrase(number) },
+      lesson.speed,
+    )
   }
 
   <label>
@@ -25,6 +38,17 @@ view PartChoice(lesson: Lesson) {
       <option value="0">"Whole tune"</option>
       for number in 1..=@phrase_count {
         <option value="{number}">"Phrase {number}"</option>
+      }
+    </select>
+  </label>
+}
+
+view SpeedChoice(lesson: Lesson) {
+  <label>
+    "Speed"
+    <select value={lesson.speed} on.change={player.begin_lesson(lesson.tune, lesson.part, value)}>
+      for speed in Speed.all {
+        <option value={speed.name}>"{speed.percent}%"</option>
       }
     </select>
   </label>

@@ -1,5 +1,5 @@
-import test_tabs { css, open_tab }
-import ./helpers { FakeSpeaker, letters, play, progress, strip, struck_in }
+import test_tabs { BrowserTab, css, open_tab, wait }
+import ./helpers { FakeSpeaker, entry, letters, note_count, play, progress, strip, struck_in }
 import ./speaker { Speaker }
 
 with test_tabs, Speaker = FakeSpeaker {}
@@ -42,4 +42,61 @@ test "choosing a part restarts the lesson, and Learn begins with the whole tune"
   expect progress(tab) == "1 of 8" and letters(tab) == "C C C"
   if each(true, false) { tab.type("Part", "Whole tune") } else { tab.click("Learn Ode to Joy") }
   expect progress(tab) == "0 of 30" and tab.value("Part") == "0"
+}
+
+test "choosing a speed restarts the lesson, and only Learn forgets it" {
+  tab = struck_in()
+  tab.click("Learn Ode to Joy")
+  tab.type("Part", "Phrase 1")
+  play(tab, "44")
+  tab.type("Speed", "75%")
+  expect progress(tab) == "0 of 8"
+  tab.type("Part", "Phrase 2")
+  play(tab, "2234433")
+  tab.click("Again")
+  expect progress(tab) == "0 of 7" and tab.value("Speed") == "three_quarters"
+  tab.click("Learn Ode to Joy")
+  expect tab.value("Speed") == "full"
+}
+
+// Expects the piper's next note after just this long.
+fn expect_note_after(tab: BrowserTab, time: Duration) {
+  before = note_count(tab)
+  wait(time - 1ms)
+  expect note_count(tab) == before
+  wait(1ms)
+  expect note_count(tab) == before + 1
+}
+
+test "Hear plays the part at its speed and restarts the lesson, and Listen keeps its own speed" {
+  set_time_limit(120s)
+  tab = struck_in()
+  tab.set_frame_rate(10)
+  tab.click("Learn Twinkle, Twinkle")
+  tab.type("Part", "Phrase 2")
+  tab.type("Speed", "50%")
+  play(tab, "5")
+  tab.click("Hear")
+  expect_note_after(tab, 800ms)
+  for _ in 0..6 { expect_note_after(tab, 960ms) }
+  expect letters(tab) == "D D C C B B LA" and entry(tab, 7) == "Taorluath to Low A"
+  expect tab.is_visible("Twinkle, Twinkle, phrase 2, at 50%") and progress(tab) == "0 of 7"
+
+  tab.click("Listen to Twinkle, Twinkle")
+  expect_note_after(tab, 800ms)
+  expect_note_after(tab, 480ms)
+  wait(23s)
+  expect note_count(tab) == 42
+  tab.click("Back to yours")
+  expect letters(tab) == "D"
+}
+
+test "a link's longest note can be heard at half speed" {
+  tab = struck_in(address: "/#tune=A1000_B1")
+  tab.set_frame_rate(10)
+  tab.click("Learn it")
+  tab.type("Speed", "50%")
+  tab.click("Hear")
+  expect_note_after(tab, 800ms)
+  expect_note_after(tab, 20s)
 }

@@ -5,6 +5,7 @@ import ./lesson { Lesson }
 import ./notes { Accent, Note, Press }
 import ./recital
 import ./speaker { Speaker }
+import ./speed { Speed }
 import ./transcript { Transcript }
 import ./tunes { Part, Tune }
 import ./volume
@@ -49,12 +50,16 @@ fn usual_accent(note: Note) -> Accent {
   if @wanted is some(wanted) and wanted.note == note { wanted.accent } else { @accent }
 }
 
-pub fn learn(tune: Tune, part: Part = :whole) {
+pub fn learn(tune: Tune, part: Part = :whole, speed: Speed = :full) {
   if recital.playing is not none { stop() }
-  begin_lesson(tune, part)
+  begin_lesson(tune, part, speed)
 }
 
-pub fn begin_lesson(tune: Tune, part: Part) { @lesson = Lesson(tune, part) }
+pub fn begin_lesson(tune: Tune, part: Part, speed: Speed) { @lesson = Lesson(tune, part, speed) }
+
+pub fn restart_lesson() {
+  if @lesson is some(lesson) { begin_lesson(lesson.tune, lesson.part, lesson.speed) }
+}
 
 pub fn leave_lesson() { @lesson = none }
 

@@ -4,6 +4,7 @@ import ./chanter
 import ./notation { Beat }
 import ./player
 import ./speaker { Speaker }
+import ./speed { Speed }
 import ./transcript { Transcript }
 import ./tunes { Tune }
 import ./wind
@@ -18,14 +19,16 @@ pub var latest: Recital? = none
 
 pub live playing: Text? = if perform.running { @latest?.title } else { none }
 
-pub fn start(tune: Tune) {
-  @latest = Recital { title: tune.title, written: Transcript(player.shown.last_note()) }
+pub fn start(tune: Tune) { start_at(:full, tune.title, tune.beats(:whole)) }
+
+pub fn start_at(speed: Speed, title: Str, beats: List<Beat>) {
+  @latest = Recital { title, written: Transcript(player.shown.last_note()) }
   wind.borrow_helpers()
   if not wind.pipe.is_alive() { player.breathe() }
-  perform(tune.beats(:whole))
+  perform(beats, speed)
 }
 
-action perform(beats: List<Beat>) {
+action perform(beats: List<Beat>, speed: Speed) {
   restart if running
 
   await until wind.pipe.phase == :sounding
@@ -36,7 +39,7 @@ action perform(beats: List<Beat>) {
     needed = chanter.time_needed(player.shown.last_note(), beat.press)
     if edit @latest is some(recital) { recital.written.write(beat.press, Clock.now().ms(), true) }
     Speaker.send(:play(beat.press))
-    await sleep(max(Duration.from_ms(beat.ms), needed))
+    await sleep(max(Duration.from_ms(speed.stretch(beat.ms)), needed))
   }
 
   wind.return_helpers()
