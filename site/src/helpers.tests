@@ -1,6 +1,11 @@
 import test_tabs { BrowserTab, css, open_tab, wait }
+import ./lesson { Lesson }
+import ./notation
 import ./speaker { Speaker }
+import ./speed { Speed }
 import ./synth { Cue }
+import ./timetable { Timetable }
+import ./tunes { Part }
 
 pub data FakeSpeaker { is_awake: Bool = false, cues: List<Cue> = [] }
 
@@ -48,3 +53,14 @@ pub fn strip(tab: BrowserTab) -> Text { tab.texts(css(".guide li small")).join("
 
 // How far the lesson has got, as in "0 of 7".
 pub fn progress(tab: BrowserTab) -> Text { tab.texts(css(".progress span")).join("") }
+
+pub fn book_times(title: Str, part: Part, speed: Speed) -> Timetable {
+  tune = tunes.book.first_where(it => it.title == title) else panic("the book has no {title}")
+  Timetable(Lesson(tune, part, speed))
+}
+
+// The words are a link's, with spaces between them.
+pub fn link_times(words: Str, speed: Speed) -> Timetable {
+  beats = notation.read(words, 10) else panic("{words} is misspelled")
+  Timetable(Lesson(tunes.homemade("A link", beats), :whole, speed))
+}

@@ -1,0 +1,75 @@
+// When the drum taps and the notes are due, in milliseconds from the first tap of the count. Each
+// time is worked out at full speed and then stretched once, so roundings never add up.
+import ./lesson { Lesson }
+import ./notation { Beat }
+import ./speed { Speed }
+import ./tunes { Pulse }
+
+pub const beats_counted = 4
+
+// A key can count for a note that's due within this long, either way.
+const window_ms = 240
+
+pub type Timetable {
+  pub readonly speed: Speed,
+  pub readonly beats: List<Beat>,
+  pub readonly due_ms: List<Int>,
+  pub readonly end_ms: Int,
+  pulse: Pulse,
+}
+  claim @due_ms.size == @beats.size
+
+// Where a note comes at full speed. The first is on the fifth beat, unless it's the tune's pickup.
+spec fn place(lesson: Lesson, position: Int) -> Int {
+  4 * lesson.tune.pulse.ms
+    - (if lesson.part is :whole | :phrase(1) { lesson.tune.pulse.pickup_ms } else { 0 })
+    + lesson.beats[..position].sum(beat => Int(beat.ms))
+}
+
+pub fn Timetable.new(lesson: Lesson) -> Timetable {
+  claim result.beats == lesson.beats and result.speed == lesson.speed
+  claim result.pulse == lesson.tune.pulse
+  claim every i, due in result.due_ms { due == lesson.speed.stretch(place(lesson, i)) }
+
+  // It ends when the last note's length and window are both over.
+  claim if result.due_ms.last() is some(due) {
+    result.end_ms == max(
+      lesson.speed.stretch(place(lesson, lesson.beats.size)),
+      due + lesson.speed.stretch(240),
+    )
+  }
+
+  (speed, pulse) = (lesson.speed, lesson.tune.pulse)
+  var at_ms = beats_counted * pulse.ms, due_ms = List<Int>()
+  if lesson.part is :whole | :phrase(1) { at_ms -= pulse.pickup_ms }
+  for beat in lesson.beats {
+    due_ms.push(speed.stretch(at_ms))
+    at_ms += beat.ms
+  }
+
+  last_due = due_ms.last() else panic("every part has a note")
+  end_ms = max(speed.stretch(at_ms), last_due + speed.stretch(window_ms))
+  Timetable { speed, beats: lesson.beats, due_ms, end_ms, pulse }
+}
+
+pub fn Timetable.window_ms(self) -> Int { @speed.stretch(window_ms) }
+
+// The time of the tap that has this many before it, or none if the drum has stopped by then.
+pub fn Timetable.tap_ms(self, taps_before: Int) -> Int? {
+  at_ms = @speed.stretch(taps_before * @pulse.ms)
+  if taps_before < beats_counted or (@pulse.is_kept and at_ms < @end_ms) { at_ms } else { none }
+}
+
+// However long the tune, and at any speed, a note that's written on a beat is due just as the drum
+// taps it. Any other note is within a millisecond of its written distance from every tap.
+pub proof fn drum_and_notes_never_drift(lesson: Lesson, position: Int, taps_before: Int) {
+  require 0 <= position < lesson.beats.size
+
+  spec times = Timetable(lesson)
+  spec written = place(lesson, position) - taps_before * lesson.tune.pulse.ms
+  spec percent = lesson.speed.percent
+
+  claim if times.tap_ms(taps_before) is some(tap) {
+    ((times.due_ms[position] - tap) * percent - written * 100).abs() < percent
+  }
+}
