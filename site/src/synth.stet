@@ -3,6 +3,7 @@
 import math { tau }
 import ./bag { Pressure }
 import ./chanter { Chanter }
+import ./drum { Drum }
 import ./notes { Note, Press }
 import ./ornaments
 import ./reed { Resonance, Wave }
@@ -37,6 +38,7 @@ pub type Synth {
   waves: List<Wave>,
   phase: F64 = 0.0,
   drones: List<Drone>,
+  drum: Drum,
   pressure: Pressure = 0,
   gliding_pressure: F64 = 0.0,
   shudder_phase: F64 = 0.0,
@@ -50,6 +52,7 @@ pub fn Synth.new(sample_rate: F64, note: Note) -> Synth {
     chanter: Chanter(sample_rate.ceil().to_int_clamped(1, Int.max_value()), note),
     waves: Note.all.map(it => Wave(F64(it.hertz), chanter_bore, sample_rate)),
     drones: drone_hertz.map(hertz => Drone { wave: Wave(hertz, drone_bore, sample_rate), hertz }),
+    drum: Drum(sample_rate),
   }
 }
 
@@ -83,6 +86,8 @@ pub fn Synth.follow(edit self, cues: [Cue]) {
   }
 }
 
+// The block comes in silent, except where the drum is to be struck. Unlike a cue, that can be timed
+// to the sample.
 pub fn Synth.fill(edit self, edit block: [F32]) {
   // The line of notes moves with the samples, and leaps ahead just when there's no pressure.
   claim Chanter.advance.calls.size == block.size
@@ -101,7 +106,9 @@ pub fn Synth.fill(edit self, edit block: [F32]) {
 
   for edit sample in block {
     @gain += gain_step
-    sample = F32(@gain * (@next_of_chanter(chanter_step) + @next_of_drones(drone_step)))
+    if sample > 0.0 { @drum.strike() }
+    pipe = @gain * (@next_of_chanter(chanter_step) + @next_of_drones(drone_step))
+    sample = F32(@drum.mix(pipe, @volume))
   }
 
   @gain = gain

@@ -13,6 +13,7 @@ fn sounding(note: Note, pressure: Pressure = bag.true_pressure) -> Synth {
 fn Synth.record(edit self, time: Duration) -> List<F64> {
   var samples = List<F64>(), block = List.filled(96, F32(0.0))
   for _ in 0..time.ms() / 2 {
+    block.fill(0.0)
     @fill(edit block)
     samples.append(block.map(sample => F64(sample)))
   }
@@ -169,6 +170,7 @@ fn perform(sample_rate: F64, presses: [(Int, Press)], tail_ms: Int) -> List<Hear
 fn Synth.record_until(edit self, edit samples: List<F32>, size: F64) {
   var block = List.filled(128, F32(0.0))
   while F64(samples.size) < size {
+    block.fill(0.0)
     @fill(edit block)
     samples.extend(block)
   }
@@ -291,4 +293,31 @@ test "whatever was played before or during a silence, the pipe comes back on the
   synth.follow(during.map(press => Cue.play(press)))
   expect peak(synth.record(2ms)) == 0.0
   expect synth.notes_after_breath() == [(before + during).last()?.note else :e]
+}
+
+// Records 200 ms, with the drum struck on the sample at 50 ms.
+fn Synth.record_tap(edit self) -> List<F64> {
+  var block = List.filled(9_600, F32(0.0))
+  block[2_400] = 1.0
+  @fill(edit block)
+  block.map(sample => F64(sample))
+}
+
+test "a tap begins on its own sample, doesn't clip, and leaves the pipe as it was" {
+  note = each(Note.all)
+  (tapped, plain) = (sounding(note).record_tap(), sounding(note).record(200ms))
+  changed = List.filled_by(9_600, i => i).filter(i => (tapped[i] - plain[i]).abs() > 0.001)
+  expect changed.first() == 2_400 and changed.all(i => i < 7_200)
+  expect strength(tapped[1_800..4_200], 300.0) > 0.1 and strength(plain[1_800..4_200], 300.0) < 0.01
+  expect strength(tapped[2_400..4_800], F64(note.hertz))
+    > strength(plain[2_400..4_800], F64(note.hertz)) / 2.0
+  expect peak(tapped) < 1.0
+}
+
+test "the drum obeys the volume" {
+  (percent, level) = each((50, 0.25), (0, 0.0))
+  var full = Synth(rate, :e), quiet = Synth(rate, :e)
+  quiet.follow([:volume(percent)])
+  loudest = peak(full.record_tap())
+  expect loudest > 0.4 and peak(quiet.record_tap()) == loudest * level
 }
