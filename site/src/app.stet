@@ -40,7 +40,7 @@ fn handle_key(event: KeyEvent) {
       note = keys.note_for(event.code) else return
 
       // A key that's held down is one long note.
-      if not event.repeat { player.press(note, event.shift) }
+      if not event.repeat { player.press(note, event.shift, event.time_stamp) }
     }
   }
 

@@ -2,13 +2,17 @@
 import ./keys
 import ./lesson { Lesson }
 import ./player
+import ./practice
 
 pub view Guide(lesson: Lesson) {
   live total = lesson.beats.size
   live phrase_of = if lesson.part is :phrase(number) { "phrase {number} of " } else { "" }
 
   <div class="guide">
-    if lesson.next() is none {
+    if practice.run is some(run) and not practice.is_under_way {
+      <p class="score" role="status">{run.score()}</p>
+      <button class="small" on.click={practice.start(lesson)}>"Again"</button>
+    } else if lesson.next() is none {
       <p class="score" role="status">
         <strong>"You played {@phrase_of}“{lesson.tune.title}”! "</strong>
         "{lesson.in_tune} of {@total} notes were in tune, with {lesson.slips.with_noun("slip", "slips")}."

@@ -7,7 +7,7 @@ import ./synth { Cue }
 import ./timetable { Timetable }
 import ./tunes { Part }
 
-pub data FakeSpeaker { is_awake: Bool = false, cues: List<Cue> = [] }
+pub data FakeSpeaker { is_awake: Bool = false, cues: List<Cue> = [], taps: List<Int> = [] }
 
 // Like the real one, it misses whatever is sent before it's woken.
 pub FakeSpeaker is Speaker {
@@ -16,6 +16,10 @@ pub FakeSpeaker is Speaker {
   fn send(edit self, cue: Cue) {
     if @is_awake { @cues.push(cue) }
   }
+
+  fn tap(edit self, at_ms: Int) { @taps.push(at_ms) }
+
+  fn cancel_taps(edit self) { @taps.clear() }
 }
 
 // Opens the page, and takes the first breath.
@@ -64,3 +68,36 @@ pub fn link_times(words: Str, speed: Speed) -> Timetable {
   beats = notation.read(words, 10) else panic("{words} is misspelled")
   Timetable(Lesson(tunes.homemade("A link", beats), :whole, speed))
 }
+
+// Opens a lesson, with both helpers on and a steady pipe.
+pub fn practising(
+  button: Str,
+  part: Str = "Whole tune",
+  speed: Str = "100%",
+  address: Str = "/",
+) -> BrowserTab {
+  tab = open_tab(address)
+  tab.set_frame_rate(50)
+  for label in ["Light", "Auto breath", "Auto arm", "Breathe", button] { tab.click(label) }
+  tab.type("Part", part)
+  tab.type("Speed", speed)
+  wait(1s)
+  tab
+}
+
+// The time in a run, from the first tap of its count.
+pub data Stopwatch { tab: BrowserTab, now_ms: Int }
+
+pub fn Stopwatch.wait_until(edit self, at_ms: Int) {
+  wait(Duration.from_ms(at_ms - @now_ms))
+  @now_ms = at_ms
+}
+
+pub fn Stopwatch.press(edit self, keys: [(Str, Int)]) {
+  for (key, at_ms) in keys {
+    @wait_until(at_ms)
+    @tab.press(key)
+  }
+}
+
+pub fn score(tab: BrowserTab) -> Text { tab.texts(css(".score")).join("") }

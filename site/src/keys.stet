@@ -35,8 +35,8 @@ view Key(note: Note) {
     class.held={note == player.shown.last_note()}
     class.wanted={note == player.wanted?.note}
     aria-label="Play {note.label}"
-    on.pointerdown={if event.button == 0 { player.press(note, event.shift) }}
-    on.click={if event.click_count == 0 { player.press(note, event.shift) }}
+    on.pointerdown={if event.button == 0 { player.press(note, event.shift, event.time_stamp) }}
+    on.click={if event.click_count == 0 { player.press(note, event.shift, event.time_stamp) }}
     on.keydown={if event.code == "NumpadEnter" { event.prevent_default() }}
   >
     <Flicks key={player.shown.entries.size} note={note}/>

@@ -1,6 +1,7 @@
 // The row below the keys that chooses what to practise, and how.
 import ./lesson { Lesson }
 import ./player
+import ./practice
 import ./recital
 import ./speed { Speed }
 
@@ -9,6 +10,7 @@ pub view LessonControls(lesson: Lesson) {
     <PartChoice lesson={lesson}/>
     <SpeedChoice lesson={lesson}/>
     <button class="small" on.click={hear(lesson)}>"Hear"</button>
+    <button class="small" on.click={practice.start(lesson)}>"Play in time"</button>
   </div>
 }
 

@@ -3,6 +3,7 @@ import widgets/toasts
 import ./keeping
 import ./lesson { Lesson }
 import ./notes { Accent, Note, Press }
+import ./practice
 import ./recital
 import ./speaker { Speaker }
 import ./speed { Speed }
@@ -36,18 +37,25 @@ task keep_when_leaving {
 
 pub fn choose_accent(chosen: Accent) { @accent = chosen }
 
-pub fn press(note: Note, is_stressed: Bool) {
+pub fn press(note: Note, is_stressed: Bool, time_stamp: F64) {
   recital.hand_back()
-  pressed = Press { note, accent: if is_stressed { :heavy } else { usual_accent(note) } }
   is_heard = wind.pipe.phase != :silent
+  tunes_accent = if practice.run is none {
+    follow_lesson(note, is_heard)
+  } else {
+    practice.judge(note, time_stamp)
+  }
+
+  pressed = Press { note, accent: if is_stressed { :heavy } else { tunes_accent else @accent } }
   @written.write(pressed, Clock.now().ms(), is_heard)
   Speaker.send(:play(pressed))
-  if is_heard and edit @lesson is some(lesson) { lesson.hear(note, wind.pipe.is_steady()) }
 }
 
-// A tune brings its own accents.
-fn usual_accent(note: Note) -> Accent {
-  if @wanted is some(wanted) and wanted.note == note { wanted.accent } else { @accent }
+// Gives the tune's accent, if this is the note that the lesson was waiting for.
+fn follow_lesson(note: Note, is_heard: Bool) -> Accent? {
+  awaited = try @wanted
+  if is_heard and edit @lesson is some(lesson) { lesson.hear(note, wind.pipe.is_steady()) }
+  if awaited.note == note { awaited.accent } else { none }
 }
 
 pub fn learn(tune: Tune, part: Part = :whole, speed: Speed = :full) {
@@ -55,13 +63,19 @@ pub fn learn(tune: Tune, part: Part = :whole, speed: Speed = :full) {
   begin_lesson(tune, part, speed)
 }
 
-pub fn begin_lesson(tune: Tune, part: Part, speed: Speed) { @lesson = Lesson(tune, part, speed) }
+pub fn begin_lesson(tune: Tune, part: Part, speed: Speed) {
+  practice.forget()
+  @lesson = Lesson(tune, part, speed)
+}
 
 pub fn restart_lesson() {
   if @lesson is some(lesson) { begin_lesson(lesson.tune, lesson.part, lesson.speed) }
 }
 
-pub fn leave_lesson() { @lesson = none }
+pub fn leave_lesson() {
+  practice.forget()
+  @lesson = none
+}
 
 // The synthesizer isn't made until the first breath, so it has to be told what it has missed.
 pub fn breathe() {
@@ -72,6 +86,7 @@ pub fn breathe() {
 }
 
 pub fn stop() {
+  practice.abandon()
   recital.interrupt()
   wind.let_out()
 }

@@ -3,6 +3,7 @@
 import ./chanter
 import ./notation { Beat }
 import ./player
+import ./practice
 import ./speaker { Speaker }
 import ./speed { Speed }
 import ./transcript { Transcript }
@@ -22,6 +23,7 @@ pub live playing: Text? = if perform.running { @latest?.title } else { none }
 pub fn start(tune: Tune) { start_at(:full, tune.title, tune.beats(:whole)) }
 
 pub fn start_at(speed: Speed, title: Str, beats: List<Beat>) {
+  practice.abandon()
   @latest = Recital { title, written: Transcript(player.shown.last_note()) }
   wind.borrow_helpers()
   if not wind.pipe.is_alive() { player.breathe() }

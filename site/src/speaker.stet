@@ -3,11 +3,18 @@ import browser
 import sound
 import ./synth { Cue, Synth }
 
+// This is longer than a block of samples, so a stroke that starts a block late is still felt.
+const stroke_seconds = 0.005
+
 // Tests put a fake here, to hear what the page plays.
 pub port Speaker {
   // Browsers only allow sound to start during a click or a key press, so call this from one.
   wake()
   send(cue: Cue)
+
+  // Has the drum heard at this time, by the clock of the browser's frames.
+  tap(at_ms: Int)
+  cancel_taps()
 }
 
 pub data WebAudio {}
@@ -16,6 +23,10 @@ pub WebAudio is Speaker {
   fn wake(self) { open_audio() }
 
   fn send(self, cue: Cue) { enqueue(cue) }
+
+  fn tap(self, at_ms: Int) { schedule_tap(at_ms) }
+
+  fn cancel_taps(self) { drop_sticks() }
 }
 
 // There's no synthesizer, and there never will be.
@@ -26,7 +37,11 @@ pub var is_unavailable = false
 pub var is_paused = false
 
 var audio: AudioContext? = none
+var synthesizer: AudioNode? = none
 var unsent: List<Cue> = []
+
+// Each tap reaches the synthesizer through this, so disconnecting it calls off those still to come.
+var sticks: GainNode? = none
 
 fn open_audio() {
   if not window.supports("AudioContext") {
@@ -54,6 +69,30 @@ fn enqueue(cue: Cue) {
   if @audio is not none and not @is_unavailable { @unsent.push(cue) }
 }
 
+// Sound that isn't running has a clock that stands still, so its taps would come off the beat.
+fn schedule_tap(at_ms: Int) {
+  context = @audio else return
+  node = @synthesizer else return
+  if context.state != :running { return }
+  route = @sticks else GainNode(context)
+  route.connect(node)
+  @sticks = route
+
+  // The two clocks are compared afresh for each tap, and at the ear, so that neither their drift
+  // nor the delay of wireless headphones parts the drum from the notes.
+  heard = context.get_output_timestamp()
+  (some(audio_seconds), some(page_ms)) = (heard.context_time, heard.performance_time) else return
+  seconds = max(audio_seconds + (F64(at_ms) - page_ms) / 1000.0, context.current_time)
+  stroke = ConstantSourceNode(context)
+  stroke.connect(route)
+  stroke.start(seconds)
+  stroke.stop(seconds + stroke_seconds)
+}
+
+fn drop_sticks() {
+  if @sticks.take() is some(route) { route.disconnect() }
+}
+
 task deliver {
   await until @audio is not none
   context = @audio else return
@@ -64,6 +103,7 @@ task deliver {
   }
 
   node.connect(context.destination)
+  @synthesizer = node
   loop {
     await until not @unsent.is_empty()
     cues = replace(edit @unsent, [])

@@ -1,0 +1,169 @@
+import test_tabs { BrowserTab, becomes_true, css, open_tab, wait }
+import ./helpers {
+  FakeSpeaker, Stopwatch, entry, letters, play, practising, progress, reading, score,
+}
+
+with test_tabs, Speaker = FakeSpeaker {}
+
+// The first tap comes half a second after the frame in which the speaker is told of it.
+pub fn begin_run(tab: BrowserTab, button: Str = "Play in time") -> Stopwatch {
+  tab.click(button)
+  expect becomes_true(5s, () => not Speaker.taps.is_empty())
+  Stopwatch { tab, now_ms: -500 }
+}
+
+fn taps() -> List<Int> { Speaker.taps.map(at_ms => at_ms - Speaker.taps[0]) }
+
+fn sounded() -> Text {
+  Speaker.cues
+    .filter_map(cue => if cue is :play(press) { Text(press.note.letter) } else { none })
+    .join(" ")
+}
+
+test "a run judges each key by its time, and plays and writes just what was pressed" {
+  tab = practising("Learn Twinkle, Twinkle", part: "Phrase 1")
+  var watch = begin_run(tab)
+  watch.press([("5", 500), ("2", 1_920), ("2", 2_490), ("6", 2_789), ("6", 3_600)])
+  watch.press([("8", 3_840), ("7", 4_320), ("6", 5_041)])
+  watch.wait_until(5_759)
+  expect score(tab) == ""
+  watch.wait_until(5_760)
+  wanted = "3 of 7 on time, 1 early, 1 late, 2 missed. 5 in tune, with 2 slips."
+  expect score(tab) == wanted
+  expect letters(tab) == "D LA LA E E HG F E" and sounded() == letters(tab)
+
+  // The pipe plays on without the drum, and neither that nor stopping it spoils the score.
+  watch.press([("2", 5_760), ("6", 7_000)])
+  expect reading(tab) == "In tune" and taps() == List.filled_by(12, i => 480 * i)
+  tab.press("escape")
+  expect score(tab) == wanted
+}
+
+test "at half speed the windows are twice as wide, and a key takes its note's accent" {
+  set_time_limit(120s)
+  tab = practising("Learn Scotland the Brave", part: "Phrase 1", speed: "50%")
+  var watch = begin_run(tab)
+  watch.press([("6", 4_800), ("2", 5_760), ("2", 6_120)])
+  watch.wait_until(15_840)
+  expect taps() == List.filled_by(12, i => 1_320 * i) and entry(tab, 3) == "Birl to Low A"
+  expect score(tab) == "1 of 14 on time, 1 early, 1 late, 11 missed. 3 in tune, with 0 slips."
+}
+
+test "a link has only the count" {
+  tab = practising("Learn it", address: "/#tune=A10_A10_B10")
+  var watch = begin_run(tab)
+  watch.press([("2", 2_100), ("2", 2_150), ("2", 2_200), ("3", 2_430)])
+  expect score(tab) == ""
+  watch.wait_until(2_440)
+  expect score(tab) == "1 of 3 on time, 0 early, 2 late, 0 missed. 3 in tune, with 1 slip."
+  expect taps() == [0, 500, 1_000, 1_500]
+}
+
+test "Shift overrules a note's accent, a slip has the player's own, and a bent note isn't in tune" {
+  tab = practising("Learn it", address: "/#tune=.A50_.c50")
+  var watch = begin_run(tab)
+  watch.press([("shift+s", 2_000), ("4", 2_100)])
+  tab.type("Arm", "100")
+  watch.press([("4", 2_500)])
+  watch.wait_until(3_000)
+  expect [1, 2, 3].map(n => entry(tab, n)) == ["Birl to Low A", "C", "Grace note to C"]
+  expect score(tab) == "2 of 2 on time, 0 early, 0 late, 0 missed. 1 in tune, with 1 slip."
+}
+
+test "Again starts a fresh run, and so does Play in time in the middle of one" {
+  (button, at_ms) = each(("Again", 3_000), ("Play in time", 2_200))
+  tab = practising("Learn it", address: "/#tune=A50_c50")
+  var watch = begin_run(tab)
+  watch.press([("2", 2_000), ("9", 2_100)])
+  watch.wait_until(at_ms)
+  watch = begin_run(tab, button: button)
+  watch.press([("4", 2_400)])
+  watch.wait_until(3_000)
+  expect score(tab) == "0 of 2 on time, 1 early, 0 late, 1 missed. 1 in tune, with 0 slips."
+  expect taps() == [0, 500, 1_000, 1_500]
+}
+
+test "a run takes the pipe from the piper, with the player's own transcript and helpers" {
+  tab = practising("Learn Ode to Joy")
+  tab.click("Auto breath")
+  play(tab, "4")
+  tab.click("Hear")
+  wait(1500ms)
+  expect letters(tab) == "C C" and taps() == []
+  var watch = begin_run(tab)
+  watch.wait_until(1_000)
+  expect letters(tab) == "C" and sounded() == "C C C" and progress(tab) == "0 of 30"
+  expect tab.texts(css(".helpers [aria-pressed=true]")) == ["Auto arm"]
+  expect tab.count(css(".puffed")) == 0
+}
+
+test "a run strikes the pipe in, and is abandoned as the bag empties" {
+  set_time_limit(120s)
+  tab = open_tab("/")
+  tab.click("Learn Twinkle, Twinkle")
+  var watch = begin_run(tab)
+  expect reading(tab).ends_with("flat") and tab.count(css(".helpers [aria-pressed=true]")) == 0
+  watch.press([("2", 1_920), ("2", 2_400)])
+  expect becomes_true(15s, () => reading(tab) == "Groaning")
+  expect taps() == [] and progress(tab) == "0 of 42" and score(tab) == ""
+  expect letters(tab) == "LA LA"
+}
+
+test "a run that's asked for during a groan waits for it" {
+  tab = practising("Learn it", address: "/#tune=A50")
+  tab.press("escape")
+  var watch = begin_run(tab)
+  watch.press([("2", 2_000)])
+  watch.wait_until(2_500)
+  expect score(tab).starts_with("1 of 1 on time")
+}
+
+type Interruption = escape | stop | hide | hear | listen | play_back | part | speed | learn | leave
+
+fn interrupt(tab: BrowserTab, interruption: Interruption) {
+  match interruption {
+    :escape => tab.press("escape")
+    :stop => tab.click("Stop")
+    :hide => {
+      tab.hide()
+      tab.show()
+    }
+    :hear => tab.click("Hear")
+    :listen => tab.click("Listen to Ode to Joy")
+    :play_back => tab.click("Play back")
+    :part => tab.type("Part", "Phrase 1")
+    :speed => tab.type("Speed", "75%")
+    :learn => tab.click("Learn it")
+    :leave => tab.click("Leave tune")
+  }
+}
+
+test "an abandoned run stops its drum, has no score, and leaves the lesson at its first note" {
+  set_time_limit(120s)
+  interruption = each(Interruption.all)
+  tab = open_tab("/#tune=A50_c50")
+  tab.set_frame_rate(10)
+  tab.click("Learn it")
+  tab.click("Play in time")
+
+  // These are while the pipe strikes in, during the count, and on the first note.
+  time = each(100ms, 1500ms, 3200ms)
+  wait(time)
+  play(tab, "2")
+  expect taps().is_empty() == (time == 100ms)
+  interrupt(tab, interruption)
+  expect taps() == []
+
+  // Another breath doesn't bring it back.
+  tab.press("space")
+  wait(4s)
+  expect taps() == [] and score(tab) == ""
+  if interruption == :leave { return }
+  expect progress(tab) == "0 of 2"
+
+  // By now the piper may have finished, and let the air out.
+  tab.press("space")
+  wait(300ms)
+  play(tab, "2")
+  expect progress(tab) == "1 of 2"
+}
