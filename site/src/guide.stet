@@ -1,8 +1,11 @@
 // The strip above the keys that leads the player through a tune.
+import icons { Icon }
 import ./keys
 import ./lesson { Lesson }
+import ./notation { Beat }
 import ./player
 import ./practice
+import ./timetable { Timetable }
 
 pub view Guide(lesson: Lesson) {
   live total = lesson.beats.size
@@ -25,8 +28,9 @@ pub view Guide(lesson: Lesson) {
       </button>
     } else {
       <p class="progress">
-        <strong>{lesson.tune.title}</strong><span>"{lesson.played} of {@total}"</span>
+        <strong>{lesson.tune.title}</strong><span>"{player.position} of {@total}"</span>
       </p>
+      if practice.run is some(run) { <Count times={run.times}/> }
       <Upcoming lesson={lesson}/>
     }
     <button class="small" on.click={player.leave_lesson()}>"Leave tune"</button>
@@ -36,15 +40,61 @@ pub view Guide(lesson: Lesson) {
 // This is more than fit, so the row always runs off its edge.
 const notes_shown = 24
 
+// These are in pixels. guide.css has the gap too.
+const gap = 3
+const first_approach = 60.0
+
 // A longer note is wider, which gives the tune's rhythm.
+fn width_of(beat: Beat) -> Int { (22 + beat.ms / 20).clamp(30, 120) }
+
+// How far the note at `position` has still to slide, so that it reaches the line when it's due.
+fn distance_to_line(times: Timetable, position: Int, now_ms: Int) -> F64 {
+  due_ms = times.due_ms.get(position) else return 0.0
+  sounding = if now_ms < due_ms { position - 1 } else { position }
+  if sounding < 0 { return first_approach * F64(due_ms - now_ms) / F64(due_ms) }
+  beat = times.beats[sounding]
+  F64((width_of(beat) + gap) * (due_ms - now_ms)) / F64(times.speed.stretch(beat.ms))
+}
+
 view Upcoming(lesson: Lesson) {
-  <ol aria-label="Notes to play">
-    for i in lesson.played..min(lesson.played + notes_shown, lesson.beats.size) {
+  live slide = if practice.run is some(run) {
+    distance_to_line(run.times, player.position, practice.now_ms)
+  } else {
+    0.0
+  }
+
+  <ol
+    aria-label="Notes to play"
+    class.timed={practice.is_under_way}
+    style.--slide="{@slide.round_to(1)}px"
+  >
+    for i in player.position..min(player.position + notes_shown, lesson.beats.size) {
       beat = lesson.beats[i]
-      <li style.width="{min(22 + beat.ms / 20, 120)}px">
+      <li style.width="{width_of(beat)}px">
         <b>"{keys.number_of(beat.press.note)}"</b>
         <small>{beat.press.note.letter}</small>
       </li>
     }
   </ol>
+}
+
+const flash_ms = 150
+
+// It shows 1 to 4 and then a drum, and lights up at each tap.
+view Count(times: Timetable) {
+  live beats_passed = times.beats_passed(practice.now_ms)
+  live tap_ms: Int? = if @beats_passed < 0 { none } else { times.tap_ms(@beats_passed) }
+
+  <p
+    class="count"
+    class.struck={@tap_ms is some(at_ms) and practice.now_ms < at_ms + flash_ms}
+    role="timer"
+    aria-label="Count"
+  >
+    if 0 <= @beats_passed < timetable.beats_counted {
+      "{@beats_passed + 1}"
+    } else if @tap_ms is not none {
+      <Icon name={icons.drum}/>
+    }
+  </p>
 }

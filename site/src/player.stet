@@ -18,7 +18,10 @@ pub var lesson: Lesson? = none
 
 // The transcript of whoever played last, which ends on the note that the fingers are on.
 pub live shown = recital.latest?.written else @written
-pub live wanted: Press? = @lesson?.next()?.press
+
+// How far the lesson has got. In a run that goes by the clock, whatever has been pressed.
+pub live position = practice.notes_passed else @lesson?.played else 0
+pub live wanted: Press? = @lesson?.beats.get(@position)?.press
 
 // Saving a long transcript at every key would delay its sound.
 task keep_in_a_pause {

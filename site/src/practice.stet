@@ -18,7 +18,11 @@ pub var run: Run? = none
 // This is none until the pipe has struck in.
 var first_tap_ms: Int? = none
 
+// The time of the latest frame, from the first tap of the count.
+pub var now_ms = -notice_ms
+
 pub live is_under_way = keep_the_beat.running
+pub live notes_passed: Int? = @run?.times.notes_passed(@now_ms)
 
 pub fn start(lesson: Lesson) {
   player.restart_lesson()
@@ -37,15 +41,15 @@ action keep_the_beat(times: Timetable) {
   await until wind.pipe.phase == :sounding
   start_ms = whole_ms(await Window.next_frame()) + notice_ms
   @first_tap_ms = start_ms
-  var now_ms = -notice_ms, taps_sent = 0
-  while now_ms < times.end_ms {
-    while times.tap_ms(taps_sent) is some(tap_ms) and tap_ms <= now_ms + notice_ms {
+  var taps_sent = 0
+  while @now_ms < times.end_ms {
+    while times.tap_ms(taps_sent) is some(tap_ms) and tap_ms <= @now_ms + notice_ms {
       // After a long stall, a tap is better left out than played off the beat.
-      if tap_ms >= now_ms { Speaker.tap(start_ms + tap_ms) }
+      if tap_ms >= @now_ms { Speaker.tap(start_ms + tap_ms) }
       taps_sent += 1
     }
 
-    now_ms = whole_ms(await Window.next_frame()) - start_ms
+    @now_ms = whole_ms(await Window.next_frame()) - start_ms
   }
 }
 
@@ -74,4 +78,5 @@ pub fn forget() {
   Speaker.cancel_taps()
   @run = none
   @first_tap_ms = none
+  @now_ms = -notice_ms
 }

@@ -1,6 +1,6 @@
 import test_tabs { BrowserTab, becomes_true, css, open_tab, wait }
 import ./helpers {
-  FakeSpeaker, Stopwatch, entry, letters, play, practising, progress, reading, score,
+  FakeSpeaker, Stopwatch, entry, letters, play, practising, progress, reading, score, strip,
 }
 
 with test_tabs, Speaker = FakeSpeaker {}
@@ -166,4 +166,50 @@ test "an abandoned run stops its drum, has no score, and leaves the lesson at it
   wait(300ms)
   play(tab, "2")
   expect progress(tab) == "1 of 2"
+}
+
+test "the count shows 1 to 4, and lights up at each tap and no other time" {
+  is_link = each(true, false)
+  tab = practising(
+    if is_link { "Learn it" } else { "Learn Twinkle, Twinkle" },
+    speed: "50%",
+    address: "/#tune=A200",
+  )
+  var watch = begin_run(tab)
+  expect tab.count(css(".struck")) == 0 and tab.texts(css(".count")).join("") == ""
+  for beat, shown in ["1", "2", "3", "4", "", ""] {
+    watch.wait_until(beat * (if is_link { 1_000 } else { 960 }))
+    expect tab.texts(css(".count")).join("") == shown
+    expect tab.count(css(".struck")) == (if is_link and beat >= 4 { 0 } else { 1 })
+    watch.wait_until(watch.now_ms + 200)
+    expect tab.count(css(".struck")) == 0
+  }
+}
+
+test "the strip and the lit key show what's coming, whatever is pressed" {
+  tab = practising("Learn it", address: "/#tune=A100_B20_c100")
+  var watch = begin_run(tab)
+  numbers = each("", "234")
+  for (at_ms, notes, lit, passed) in [
+    (0, "LA B C", "Low A", 0),
+    (2_240, "LA B C", "Low A", 0),
+    (2_260, "B C", "B", 1),
+    (3_100, "B C", "B", 1),
+    (3_120, "C", "C", 2),
+    (3_460, "", "", 3),
+  ] {
+    watch.wait_until(at_ms)
+    play(tab, numbers)
+    expect strip(tab) == notes and progress(tab) == "{passed} of 3"
+    expect tab.texts(css(".key.wanted .name")).join("") == lit
+  }
+}
+
+test "each note slides up to the line just as it's due" {
+  tab = practising("Learn it", address: "/#tune=A100_B100")
+  var watch = begin_run(tab)
+  for (at_ms, distance) in [(1_000, 30), (2_000, 0), (2_200, -15), (2_600, 30), (3_000, 0)] {
+    watch.wait_until(at_ms)
+    expect (tab.attribute(css(".timed"), "style") else "").contains(" {distance}px")
+  }
 }

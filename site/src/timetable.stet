@@ -60,6 +60,20 @@ pub fn Timetable.tap_ms(self, taps_before: Int) -> Int? {
   if taps_before < beats_counted or (@pulse.is_kept and at_ms < @end_ms) { at_ms } else { none }
 }
 
+// The beats that have gone by in full, which is negative before the count.
+pub fn Timetable.beats_passed(self, now_ms: Int) -> Int {
+  (now_ms * @speed.percent).floor_div(100 * @pulse.ms)
+}
+
+// A note's turn is over when its window closes, or halfway through it if that's sooner. So the next
+// one is always shown before it's due.
+pub fn Timetable.notes_passed(self, now_ms: Int) -> Int {
+  begun = @due_ms.partition_point(due => due <= now_ms)
+  if begun == 0 { return 0 }
+  turn_ms = min(@window_ms(), @speed.stretch(@beats[begun - 1].ms) / 2)
+  if now_ms <= @due_ms[begun - 1] + turn_ms { begun - 1 } else { begun }
+}
+
 // However long the tune, and at any speed, a note that's written on a beat is due just as the drum
 // taps it. Any other note is within a millisecond of its written distance from every tap.
 pub proof fn drum_and_notes_never_drift(lesson: Lesson, position: Int, taps_before: Int) {

@@ -32,3 +32,13 @@ test "a link has only the count, and lasts until a short last note's window is o
   expect times.due_ms == [2_000, 2_100, 2_200] and times.end_ms == 2_440
   expect link_times("A10 A10 B10", :half).end_ms == 4_880
 }
+
+test "every note has its turn from before it's due until after" (
+  lengths: List<notation.Length>,
+  speed: Speed,
+) {
+  times = link_times("A1 " + lengths.map(ms => "B{ms.ceil_div(10)}").join(" "), speed)
+  for i, due in times.due_ms {
+    expect [due - 4, due, due + 4].all(now_ms => times.notes_passed(now_ms) == i)
+  }
+}
