@@ -5,6 +5,7 @@ import ./invitation
 import ./keys
 import ./lesson_controls
 import ./player
+import ./practice
 import ./recital
 import ./sheet
 import ./slow_motion
@@ -12,6 +13,7 @@ import ./speaker { Speaker, WebAudio }
 import ./stage
 import ./transcript { Transcript }
 import ./tune_list
+import ./verdicts
 import ./volume
 import ./wind
 import ./keeping
@@ -75,6 +77,7 @@ view Page() {
       if player.lesson is some(lesson) { <guide.Guide lesson={lesson}/> } else { <keys.Accents/> }
       <keys.Keys/>
       if player.lesson is some(lesson) { <lesson_controls.LessonControls lesson={lesson}/> }
+      if practice.finished is some(run) { <verdicts.Verdicts run={run}/> }
       <sheet.Sheet/>
     </div>
     <div class="lessons">

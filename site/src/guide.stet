@@ -12,7 +12,7 @@ pub view Guide(lesson: Lesson) {
   live phrase_of = if lesson.part is :phrase(number) { "phrase {number} of " } else { "" }
 
   <div class="guide">
-    if practice.run is some(run) and not practice.is_under_way {
+    if practice.finished is some(run) {
       <p class="score" role="status">{run.score()}</p>
       <button class="small" on.click={practice.start(lesson)}>"Again"</button>
     } else if lesson.next() is none {

@@ -22,6 +22,7 @@ var first_tap_ms: Int? = none
 pub var now_ms = -notice_ms
 
 pub live is_under_way = keep_the_beat.running
+pub live finished: Run? = if @is_under_way { none } else { @run }
 pub live notes_passed: Int? = @run?.times.notes_passed(@now_ms)
 
 pub fn start(lesson: Lesson) {

@@ -1,7 +1,9 @@
 import test_tabs { BrowserTab, becomes_true, css, open_tab, wait }
 import ./helpers {
-  FakeSpeaker, Stopwatch, entry, letters, play, practising, progress, reading, score, strip,
+  FakeSpeaker, Stopwatch, book_times, entry, letters, play, practising, progress, reading, score,
+  strip,
 }
+import ./keys
 
 with test_tabs, Speaker = FakeSpeaker {}
 
@@ -13,6 +15,10 @@ pub fn begin_run(tab: BrowserTab, button: Str = "Play in time") -> Stopwatch {
 }
 
 fn taps() -> List<Int> { Speaker.taps.map(at_ms => at_ms - Speaker.taps[0]) }
+
+fn verdicts(tab: BrowserTab) -> Text { tab.texts(css(".verdicts span")).join(", ") }
+
+fn offers(tab: BrowserTab) -> List<Text> { tab.texts(css(".controls .primary")) }
 
 fn sounded() -> Text {
   Speaker.cues
@@ -30,6 +36,8 @@ test "a run judges each key by its time, and plays and writes just what was pres
   watch.wait_until(5_760)
   wanted = "3 of 7 on time, 1 early, 1 late, 2 missed. 5 in tune, with 2 slips."
   expect score(tab) == wanted
+  expect verdicts(tab) == "on time, on time, early, late, missed, on time, missed"
+  expect tab.texts(css(".verdicts b")).join(" ") == "LA LA E E F F E" and offers(tab) == []
   expect letters(tab) == "D LA LA E E HG F E" and sounded() == letters(tab)
 
   // The pipe plays on without the drum, and neither that nor stopping it spoils the score.
@@ -56,6 +64,7 @@ test "a link has only the count" {
   expect score(tab) == ""
   watch.wait_until(2_440)
   expect score(tab) == "1 of 3 on time, 0 early, 2 late, 0 missed. 3 in tune, with 1 slip."
+  expect verdicts(tab) == "late, on time, late" and offers(tab) == []
   expect taps() == [0, 500, 1_000, 1_500]
 }
 
@@ -157,7 +166,7 @@ test "an abandoned run stops its drum, has no score, and leaves the lesson at it
   // Another breath doesn't bring it back.
   tab.press("space")
   wait(4s)
-  expect taps() == [] and score(tab) == ""
+  expect taps() == [] and score(tab) == "" and verdicts(tab) == ""
   if interruption == :leave { return }
   expect progress(tab) == "0 of 2"
 
@@ -212,4 +221,25 @@ test "each note slides up to the line just as it's due" {
     watch.wait_until(at_ms)
     expect (tab.attribute(css(".timed"), "style") else "").contains(" {distance}px")
   }
+}
+
+test "after a whole tune, the weakest phrase is offered at the same speed" {
+  set_time_limit(120s)
+  tab = practising("Learn Ode to Joy", speed: "75%")
+  var watch = begin_run(tab)
+  tab.set_frame_rate(10)
+  times = book_times("Ode to Joy", :whole, :three_quarters)
+  for i, beat in times.beats {
+    if i + 1 is not 9 | 10 | 24 | 30 {
+      watch.press([("{keys.number_of(beat.press.note)}", times.due_ms[i])])
+    }
+  }
+
+  watch.wait_until(22_000)
+  expect taps()[34] == 19_947
+  expect score(tab) == "26 of 30 on time, 0 early, 0 late, 4 missed. 26 in tune, with 0 slips."
+  expect offers(tab) == ["Practise phrase 2"]
+  tab.click("Practise phrase 2")
+  expect progress(tab) == "0 of 7" and tab.value("Speed") == "three_quarters"
+  expect taps() == [] and verdicts(tab) == "" and offers(tab) == []
 }

@@ -1,6 +1,7 @@
 // One go at playing a lesson's part in time, and how each note went.
 import ./notes { Accent, Note }
 import ./timetable { Timetable }
+import ./tunes { Tune }
 
 const on_time_ms = 90
 
@@ -104,4 +105,36 @@ pub fn Run.score(self) -> Text {
   "{@count(:on_time)} of {@verdicts.size} on time, "
     + "{@count(:early)} early, {@count(:late)} late, {@count(:missed)} missed. "
     + "{@in_tune} in tune, with {@slips.with_noun("slip", "slips")}."
+}
+
+fn Run.faults_in(self, tune: Tune, number: Int) -> Int {
+  start = tune.phrases[..number - 1].sum(phrase => phrase.size)
+  @verdicts[start..start + tune.phrases[number - 1].size].count(verdict => verdict != :on_time)
+}
+
+// The number of the phrase to practise, after a run of the whole of this tune.
+pub fn Run.weakest_phrase(self, tune: Tune) -> Int? {
+  spec count = tune.phrases.size
+
+  claim (result is none)
+    == (count < 2 or every number in 1..=count { @faults_in(tune, number) == 0 })
+
+  // It has the most notes that weren't on time, and is the earliest in a tie.
+  claim if result is some(weakest) {
+    1 <= weakest <= count
+      and every number in 1..=count { @faults_in(tune, number) <= @faults_in(tune, weakest) }
+      and every number in 1..weakest { @faults_in(tune, number) < @faults_in(tune, weakest) }
+  }
+
+  if tune.phrases.size < 2 { return none }
+  var weakest: Int? = none, most = 0
+  for number in 1..=tune.phrases.size {
+    faults = @faults_in(tune, number)
+    if faults > most {
+      weakest = number
+      most = faults
+    }
+  }
+
+  weakest
 }

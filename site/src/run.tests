@@ -37,3 +37,22 @@ test "rattling through a tune in two seconds scores next to nothing" {
   keys = List.filled_by(42, i => (Int(times.beats[i].press.note) + 1, 1_920 + 48 * i))
   expect played(times, keys).count(:missed) >= 37
 }
+
+test "the weakest phrase has most notes that weren't on time, and is the earliest in a tie" {
+  // Ode to Joy's phrases end on its notes 8, 15, 23 and 30.
+  for (faulty, weakest) in [
+    ("", 0), ("8", 1), ("9", 2), ("30", 4), ("15 16", 2), ("1 23 24 25", 4),
+  ] {
+    var run = Run(book_times("Ode to Joy", :whole, :full))
+    for i, due in copy run.times.due_ms {
+      is_faulty = " {faulty} ".contains(" {i + 1} ")
+      _ = run.hear(
+        run.times.beats[i].press.note,
+        due + (if is_faulty { [-100, 100, 99_000][i % 3] } else { 0 }),
+        true,
+      )
+    }
+
+    expect (run.weakest_phrase(tunes.book[1]) else 0) == weakest
+  }
+}
