@@ -22,7 +22,7 @@ b { font-size: 1.2rem }
 small { color: inherit; font-size: 0.75rem; opacity: 0.8 }
 
 /* In a run the notes slide to the left, and each is due as it reaches this line. */
-.timed { position: relative; padding-left: 16px }
+.timed { position: relative; align-self: stretch; padding-left: 16px }
 .timed li { translate: var(--slide) }
 .timed::after { content: ""; position: absolute; inset: 0 auto 0 14px; width: 2px; background: var(--gold) }
 
@@ -43,7 +43,9 @@ small { color: inherit; font-size: 0.75rem; opacity: 0.8 }
 
 @media (max-width: 640px) {
   .guide { gap: 6px }
+  .progress { min-width: 3.1rem; font-variant-numeric: tabular-nums }
   .progress strong { display: none }
+  .score { font-size: 0.8rem; line-height: 1.14 }
 }
 
 @media (orientation: landscape) and (max-width: 1020px) and (max-height: 500px) {

@@ -40,9 +40,11 @@ pub view Guide(lesson: Lesson) {
 // This is more than fit, so the row always runs off its edge.
 const notes_shown = 24
 
-// These are in pixels. guide.css has the gap too.
+// This is in pixels, and guide.css has it too.
 const gap = 3
-const first_approach = 60.0
+
+// From any farther, the next note would be out of sight on a phone.
+const longest_slide = 50
 
 // A longer note is wider, which gives the tune's rhythm.
 fn width_of(beat: Beat) -> Int { (22 + beat.ms / 20).clamp(30, 120) }
@@ -51,9 +53,10 @@ fn width_of(beat: Beat) -> Int { (22 + beat.ms / 20).clamp(30, 120) }
 fn distance_to_line(times: Timetable, position: Int, now_ms: Int) -> F64 {
   due_ms = times.due_ms.get(position) else return 0.0
   sounding = if now_ms < due_ms { position - 1 } else { position }
-  if sounding < 0 { return first_approach * F64(due_ms - now_ms) / F64(due_ms) }
+  if sounding < 0 { return F64(longest_slide * (due_ms - now_ms)) / F64(due_ms) }
   beat = times.beats[sounding]
-  F64((width_of(beat) + gap) * (due_ms - now_ms)) / F64(times.speed.stretch(beat.ms))
+  slide = min(width_of(beat) + gap, longest_slide)
+  F64(slide * (due_ms - now_ms)) / F64(times.speed.stretch(beat.ms))
 }
 
 view Upcoming(lesson: Lesson) {

@@ -20,7 +20,7 @@ pub fn note_for(code: Str) -> Note? {
 }
 
 pub view Keys() {
-  <div class="keys" role="group" aria-label="Melody keys">
+  <div id="keys" class="keys" role="group" aria-label="Melody keys">
     for note in Note.all {
       <Key note={note}/>
     }

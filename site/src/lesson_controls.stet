@@ -9,11 +9,13 @@ pub view LessonControls(lesson: Lesson) {
   <div class="controls" role="group" aria-label="Lesson">
     <PartChoice lesson={lesson}/>
     <SpeedChoice lesson={lesson}/>
-    <button class="small" on.click={hear(lesson)}>"Hear"</button>
-    <button class="small" on.click={practice.start(lesson)}>"Play in time"</button>
-    if lesson.part == :whole and practice.finished?.weakest_phrase(lesson.tune) is some(number) {
-      <button class="primary small" on.click={player.begin_lesson(lesson.tune, :phrase(number), lesson.speed)}>"Practise phrase {number}"</button>
-    }
+    <div class="actions">
+      <button class="small" on.click={hear(lesson)}>"Hear"</button>
+      <button class="small" on.click={practice.start(lesson)}>"Play in time"</button>
+      if lesson.part == :whole and practice.finished?.weakest_phrase(lesson.tune) is some(number) {
+        <button class="primary small" on.click={player.begin_lesson(lesson.tune, :phrase(number), lesson.speed)}>"Practise phrase {number}"</button>
+      }
+    </div>
   </div>
 }
 

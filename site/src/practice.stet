@@ -32,6 +32,10 @@ pub fn start(lesson: Lesson) {
   times = Timetable(lesson)
   @run = Run(times)
   keep_the_beat(times)
+
+  // There's no time to scroll once the count has begun.
+  Window.scroll_into_view("keys")
+  Window.scroll_into_view("stage")
 }
 
 fn whole_ms(time_stamp: F64) -> Int { time_stamp.round().to_int() else panic("a time is finite") }

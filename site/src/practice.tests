@@ -217,7 +217,7 @@ test "the strip and the lit key show what's coming, whatever is pressed" {
 test "each note slides up to the line just as it's due" {
   tab = practising("Learn it", address: "/#tune=A100_B100")
   var watch = begin_run(tab)
-  for (at_ms, distance) in [(1_000, 30), (2_000, 0), (2_200, -15), (2_600, 30), (3_000, 0)] {
+  for (at_ms, distance) in [(1_000, 25), (2_000, 0), (2_200, -10), (2_600, 20), (3_000, 0)] {
     watch.wait_until(at_ms)
     expect (tab.attribute(css(".timed"), "style") else "").contains(" {distance}px")
   }

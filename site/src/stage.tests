@@ -191,3 +191,50 @@ test "desktops, tablets and upright phones keep their tall keys and their column
   expect tab.bounding_box(css(".tuner")).width == tab.bounding_box(css(".helpers")).width
   expect tab.bounding_boxes(css(".key")).all(key => key.height > 80.0)
 }
+
+test "on a phone, all that a run needs stays in sight and in place, and then its verdicts can be reached" {
+  set_time_limit(240s)
+  (width, height) = each((390, 800), (844, 390), (667, 375), (320, 568), (568, 320))
+  tab = open_phone(width, height)
+  tab.tap("Auto breath")
+  tab.tap("Learn Scotland the Brave")
+  tab.type("Part", "Phrase 3")
+  tab.type("Speed", "75%")
+  tab.scroll_by(css(".controls"), 0.0, 200.0)
+  wait(1s)
+  expect not is_on_screen(tab.bounding_box(css(".tuner")), width, height)
+  tab.tap("Play in time")
+  keys = tab.bounding_box(css(".keys"))
+  for number in 1..=9 {
+    wait(1300ms)
+    tab.press("{number}")
+    boxes = tab.bounding_boxes(css(".guide > *, .key, .needle, [aria-label=Breathe]"))
+    expect boxes.size == 15 and boxes.all(box => is_on_screen(box, width, height))
+    expect boxes.all(box => boxes.count(other => box.overlaps(other)) == 1)
+    expect tab.bounding_box(css(".keys")) == keys and not tab.overflows_horizontally(css("html"))
+  }
+
+  wait(1s)
+  boxes =
+    tab.bounding_boxes(css(".guide > *, .keys, .controls :is(label, button), .verdicts li, .sheet"))
+  expect boxes.size == 22 and boxes.all(box => boxes.count(other => box.overlaps(other)) == 1)
+  expect is_on_screen(tab.bounding_box(css(".score")), width, height)
+  expect not tab.overflows_horizontally(css("html, .verdicts, .verdicts li"))
+}
+
+test "Again brings the keys back into sight on a short phone, and a tap is timed as a key is" {
+  tab = open_phone(320, 568, address: "/#tune=A50")
+  tab.tap("Learn it")
+  wait(1s)
+  tab.tap("Play in time")
+  wait(4s)
+  tab.scroll_by(css(".guide"), 0.0, -1_000.0)
+  wait(1s)
+  expect not is_on_screen(tab.bounding_box(css(".keys")), 320, 568)
+  tab.tap("Again")
+  wait(2550ms)
+  expect tab.bounding_boxes(css(".key, .needle")).all(box => is_on_screen(box, 320, 568))
+  tab.tap("Play Low A")
+  wait(1s)
+  expect tab.has_text(css(".score"), "1 of 1 on time")
+}
