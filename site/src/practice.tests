@@ -112,6 +112,7 @@ test "a run strikes the pipe in, and is abandoned as the bag empties" {
   tab.click("Learn Twinkle, Twinkle")
   var watch = begin_run(tab)
   expect reading(tab).ends_with("flat") and tab.count(css(".helpers [aria-pressed=true]")) == 0
+  tab.set_frame_rate(12)
   watch.press([("2", 1_920), ("2", 2_400)])
   expect becomes_true(15s, () => reading(tab) == "Groaning")
   expect taps() == [] and progress(tab) == "0 of 42" and score(tab) == ""
@@ -242,4 +243,16 @@ test "after a whole tune, the weakest phrase is offered at the same speed" {
   tab.click("Practise phrase 2")
   expect progress(tab) == "0 of 7" and tab.value("Speed") == "three_quarters"
   expect taps() == [] and verdicts(tab) == "" and offers(tab) == []
+}
+
+test "a long run draws its first verdicts, and the rest when they're asked for" {
+  tab = practising("Learn it", address: "/#tune={"A1_".repeat(150)}B1")
+  var watch = begin_run(tab)
+  tab.set_frame_rate(10)
+  watch.press([("3", 3_500)])
+  watch.wait_until(4_000)
+  expect tab.count(css(".verdicts li")) == 150
+  tab.click("Later verdicts")
+  expect verdicts(tab) == "missed, ".repeat(150) + "on time"
+    and not tab.is_visible("Later verdicts")
 }

@@ -2,10 +2,16 @@
 import icons { Icon }
 import ./run { Run, Verdict }
 
+// Drawing thousands would stall the page, so the later ones wait to be asked for.
+const notes_at_a_time = 150
+
 // A long list scrolls, so the keyboard has to be able to reach it.
 pub view Verdicts(run: Run) {
+  var shown = notes_at_a_time
+
   <ol class="verdicts" aria-label="Each note's verdict" tabindex="0">
-    for i, verdict in run.verdicts key i {
+    for i in 0..min(@shown, run.verdicts.size) {
+      verdict = run.verdicts[i]
       <li class={verdict.name}>
         <small>"{i + 1}"</small>
         <b>{run.times.beats[i].press.note.letter}</b>
@@ -14,6 +20,9 @@ pub view Verdicts(run: Run) {
       </li>
     }
   </ol>
+  if @shown < run.verdicts.size {
+    <button class="small" on.click={@shown += notes_at_a_time}>"Later verdicts"</button>
+  }
 }
 
 view Mark(verdict: Verdict) {
