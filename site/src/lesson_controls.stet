@@ -13,7 +13,12 @@ pub view LessonControls(lesson: Lesson) {
       <button class="small" on.click={hear(lesson)}>"Hear"</button>
       <button class="small" on.click={practice.start(lesson)}>"Play in time"</button>
       if lesson.part == :whole and practice.finished?.weakest_phrase(lesson.tune) is some(number) {
-        <button class="primary small" on.click={player.begin_lesson(lesson.tune, :phrase(number), lesson.speed)}>"Practise phrase {number}"</button>
+        <button
+          class="primary small"
+          on.click={player.begin_lesson(lesson.tune, :phrase(number), lesson.speed)}
+        >
+          "Practise phrase {number}"
+        </button>
       }
     </div>
   </div>

@@ -129,6 +129,14 @@ pub fn Run.weakest_phrase(self, tune: Tune) -> Int? {
   if tune.phrases.size < 2 { return none }
   var weakest: Int? = none, most = 0
   for number in 1..=tune.phrases.size {
+    invariant every earlier in 1..number { @faults_in(tune, earlier) <= most }
+    invariant (weakest is none) == (most == 0) and most >= 0
+    invariant if weakest is some(found) {
+      1 <= found < number
+        and @faults_in(tune, found) == most
+        and every earlier in 1..found { @faults_in(tune, earlier) < most }
+    }
+
     faults = @faults_in(tune, number)
     if faults > most {
       weakest = number

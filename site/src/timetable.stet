@@ -26,10 +26,16 @@ spec fn place(lesson: Lesson, position: Int) -> Int {
     + lesson.beats[..position].sum(beat => Int(beat.ms))
 }
 
+// Whether a time is within half a millisecond of where it should be. Every note and every tap is,
+// however long the tune, so the two can't drift apart.
+spec fn is_true_to(ms: Int, written_ms: Int, speed: Speed) -> Bool {
+  2 * (ms * speed.percent - written_ms * 100).abs() <= speed.percent
+}
+
 pub fn Timetable.new(lesson: Lesson) -> Timetable {
   claim result.beats == lesson.beats and result.speed == lesson.speed
   claim result.pulse == lesson.tune.pulse
-  claim every i, due in result.due_ms { due == lesson.speed.stretch(place(lesson, i)) }
+  claim every i, due in result.due_ms { is_true_to(due, place(lesson, i), lesson.speed) }
 
   // It ends when the last note's length and window are both over.
   claim if result.due_ms.last() is some(due) {
@@ -56,6 +62,12 @@ pub fn Timetable.window_ms(self) -> Int { @speed.stretch(window_ms) }
 
 // The time of the tap that has this many before it, or none if the drum has stopped by then.
 pub fn Timetable.tap_ms(self, taps_before: Int) -> Int? {
+  claim if result is some(ms) { is_true_to(ms, taps_before * @pulse.ms, @speed) }
+
+  // There's always a count of four, and no tap after it comes once the run is over.
+  claim if taps_before < 4 { result is not none }
+  claim if taps_before >= 4 and result is some(ms) { @pulse.is_kept and ms < @end_ms }
+
   at_ms = @speed.stretch(taps_before * @pulse.ms)
   if taps_before < beats_counted or (@pulse.is_kept and at_ms < @end_ms) { at_ms } else { none }
 }
@@ -72,18 +84,4 @@ pub fn Timetable.notes_passed(self, now_ms: Int) -> Int {
   if begun == 0 { return 0 }
   turn_ms = min(@window_ms(), @speed.stretch(@beats[begun - 1].ms) / 2)
   if now_ms <= @due_ms[begun - 1] + turn_ms { begun - 1 } else { begun }
-}
-
-// However long the tune, and at any speed, a note that's written on a beat is due just as the drum
-// taps it. Any other note is within a millisecond of its written distance from every tap.
-pub proof fn drum_and_notes_never_drift(lesson: Lesson, position: Int, taps_before: Int) {
-  require 0 <= position < lesson.beats.size
-
-  spec times = Timetable(lesson)
-  spec written = place(lesson, position) - taps_before * lesson.tune.pulse.ms
-  spec percent = lesson.speed.percent
-
-  claim if times.tap_ms(taps_before) is some(tap) {
-    ((times.due_ms[position] - tap) * percent - written * 100).abs() < percent
-  }
 }

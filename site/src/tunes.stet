@@ -52,10 +52,12 @@ const notes_a_phrase = 8
 
 // A player's tune doesn't say where its phrases end, or where its beats fall.
 pub fn homemade(title: Str, beats: [Beat]) -> Tune {
-  claim result.beats(:whole) == beats
+  claim result.phrases.flat_map(phrase => phrase) == beats
 
   var phrases = List<List<Beat>>()
   for start in 0..beats.size by notes_a_phrase {
+    invariant phrases.flat_map(phrase => phrase) == beats[..min(start, beats.size)]
+
     phrases.push(beats[start..min(start + notes_a_phrase, beats.size)])
   }
 
