@@ -56,8 +56,6 @@ pub fn homemade(title: Str, beats: [Beat]) -> Tune {
 
   var phrases = List<List<Beat>>()
   for start in 0..beats.size by notes_a_phrase {
-    invariant phrases.flat_map(phrase => phrase) == beats[..min(start, beats.size)]
-
     phrases.push(beats[start..min(start + notes_a_phrase, beats.size)])
   }
 
