@@ -4,7 +4,7 @@ import sys
 
 sys.dont_write_bytecode = True
 from browser import open_tab
-from listening import expect, strike_in_on_b
+from listening import expect, is_silent, strike_in_on_b
 
 RATE = 48_000
 
@@ -37,6 +37,19 @@ audio.getOutputTimestamp = () => {
   return clocks
 }
 """
+
+# The sound is paused with the second tap on its way, and comes back before the fourth is sent.
+PHONE_CALL = """{
+  let taps = 0
+  audio.getOutputTimestamp = () => {
+    if (++taps == 2) {
+      audio.suspend()
+      setTimeout(() => audio.resume(), 1300)
+      delete audio.getOutputTimestamp
+    }
+    return clocks
+  }
+}"""
 
 
 def taps_in(samples):
@@ -80,8 +93,15 @@ def the_drum_follows_the_page_if_the_clocks_part_and_stops_when_abandoned(tab):
     expect(taps_in(tab.record(0) + tab.record(1)), [0, 860, 1_820])
 
 
+def taps_that_fall_while_the_sound_is_paused_are_left_out(tab):
+    begin_run(tab, PHONE_CALL)
+    tab.wait_for_text("missed.")
+    expect(len(taps_in(tab.record(0) + tab.record(1))), 10)
+
+
 def the_drum_obeys_the_volume(tab):
     tab.slide("Volume", 0)
+    tab.wait_until("the volume to go down", lambda: is_silent(tab))
     begin_run(tab)
     tab.wait_until("the count to end", lambda: tab.texts(".count svg"))
     assert not any(tab.record(2)), "the drum sounded with no volume"
@@ -92,4 +112,5 @@ with open_tab("/", RATE) as tab:
     tab.click("Learn")
     a_busy_page_moves_neither_the_beat_nor_a_key(tab)
     the_drum_follows_the_page_if_the_clocks_part_and_stops_when_abandoned(tab)
+    taps_that_fall_while_the_sound_is_paused_are_left_out(tab)
     the_drum_obeys_the_volume(tab)

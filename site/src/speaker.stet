@@ -73,7 +73,11 @@ fn enqueue(cue: Cue) {
 fn schedule_tap(at_ms: Int) {
   context = @audio else return
   node = @synthesizer else return
-  if context.state != :running { return }
+  if context.state != :running {
+    drop_sticks()
+    return
+  }
+
   route = @sticks else GainNode(context)
   route.connect(node)
   @sticks = route
