@@ -77,12 +77,16 @@ Each of them restarts the lesson, and **Again** keeps the part and the speed.
 - A run is abandoned if the bag empties, the tab is hidden, a recital starts, or you use Stop, Part,
   Speed, Learn or Leave tune. The drum stops, there's no score, and any lesson waits at its first note.
 
-Three rules always hold:
+A few things are less obvious:
 
-- A finished run gives each note exactly one verdict, and no key counts for two notes.
-- Nothing that you play moves the beat, and the drum and the notes never drift apart, at any speed.
-- In a run, the pipe plays and writes just what you press, with its ornaments, and never a note that
-  you missed.
+- The count begins half a second after the pipe has struck in. A run that's asked for during a groan
+  waits for it.
+- In a run, each note in the strip slides up to a line, and is due as it gets there. The next note
+  lights up once this one's window has closed, or halfway through it if that's sooner.
+- A key is timed from when it went down, to the nearest millisecond. Each tap is sent early by the
+  delay that the browser reports for its speaker, so that it's heard on the beat.
+- Changing Part or Speed doesn't stop the piper, though Learn does.
+- A finished run's score stays until the lesson is restarted or left.
 
 ## Limits
 
@@ -92,6 +96,8 @@ Three rules always hold:
   and 3 s behind at 25. Notes that are still waiting when the groan ends are written in black, but
   never heard.
 - **A hidden tab stops at once,** with no groan, and so does a recital.
+- **A run's clock never waits.** If the browser pauses the sound, or the page stalls for over half a
+  second, the drum leaves out those taps and comes back on the beat.
 
 ## The ornaments
 
@@ -168,6 +174,28 @@ volume, a bend, a key in the groan and the silence after it, and all 800 notes o
 birls at 192 kHz. test/interruptions.py suspends the sound as a phone call would, and hears that the
 next breath brings back a pipe that obeys. No test can say whether the tone is good.
 
+### Playing in time
+
+**A finished run gives each note exactly one verdict, and no key counts for two notes.** This is
+proved. So is which note a key counts for, its verdict and accent, which keys are slips or in tune,
+and that no key changes the verdict of a note that has been played. That the page hands over each
+key once, with its true time and steadiness, and shows the right score and verdicts, is only tested.
+
+**Nothing that you play moves the beat, and the drum and the notes never drift apart.** It's proved
+that judging a key leaves the run's timetable as it was, and that every note and tap in that is
+within half a millisecond of its exact time, at any speed and however long the tune. That each tune
+has the right beat, and that the strip, the count and the sound follow the timetable with no tap
+missing, is only tested. test/drum.py finds the taps in Chromium's samples, on a busy page, with
+clocks that part, after Esc or a pause, and with no volume.
+
+**In a run, the pipe plays and writes just what you press,** with its ornaments, and never a note
+that you missed. The compiler's check on who may write notes covers runs too. That they send no notes
+of their own to the synthesizer is only tested.
+
+It's proved that the phrase that's offered has the most faults, and is the earliest in a tie.
+Counting a phrase's faults is only tested. So are the phrases' sizes, Hear, and starting and
+abandoning a run.
+
 ### The rest
 
 These are proved:
@@ -203,11 +231,13 @@ the built page are in test/.
 
 | Part | Files |
 |-|-|
-| The rules | notes, ornaments, movements, transcript, chanter, bag, fingering, steps, advice, lesson |
+| The rules | notes, ornaments, movements, transcript, chanter, bag, fingering, steps, advice, lesson, speed, timetable, run |
 | Tunes, links and saving | notation, tunes, sharing, keeping |
-| The sound | synth, reed, tuning, and speaker, which takes it to the browser |
-| The page's state | player, wind, recital, study |
+| The sound | synth, reed, drum, tuning, and speaker, which takes it to the browser |
+| The page's state | player, wind, recital, practice, study |
 | The views | app, and the rest |
 
 It uses Stet's look, icons and toasts. It leaves out widgets/shortcuts, which goes by the character
-that's typed. These keys have to go by their place on the keyboard, with or without Shift.
+that's typed. These keys have to go by their place on the keyboard, with or without Shift. Part
+and Speed are plain selects, since their options need none of the markup that widgets/menus allows.
+The verdicts leave out extra/data_table, since they're a line of notes, with nothing to sort.
