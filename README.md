@@ -10,6 +10,13 @@ writes everything down, and shows you the fingers in slow motion. It synthesizes
 It's written in Stet, whose pages are experimental. It has only been tried in Chromium. The sound
 needs an https address or localhost.
 
+## An open question
+
+**Should a repeated note keep a grace note when the piper plays plain?** The owner asked that he
+leave the grace notes out, but SPEC.md says that two equal melody notes always have a different note
+between them. Without one, the LA LA that opens Twinkle would be one long note. So for now that rule
+wins, on repeats alone, and he plays a single grace note there.
+
 ## Playing
 
 | To | Use |
@@ -47,6 +54,21 @@ A few things are less obvious:
 - The ornaments are the traditional movements, but they're chosen by a small table, and a piper
   would often choose otherwise.
 
+## Hearing a tune plain
+
+**Remove ornaments** hides the grace notes on the staff. Until you restore them, the piper also plays
+*plain*, in Play back, Listen, a lesson's Hear and a link's Hear it. The page always opens with the
+ornaments on.
+
+- He goes straight from one melody note to the next. Only a repeat keeps a grace note, the single
+  one that a light accent gives it. His first note is a repeat if the pipe is already on it.
+- Plain or dressed, he plays the same melody notes, in the same order and at the same times.
+- Removing or restoring the ornaments takes effect from his next note, and he carries on in time.
+- His transcript records what he really played, so restoring the ornaments adds nothing to it. The
+  tally, the flickering keys and the slow motion follow it.
+- Your own keys always sound and are written with their ornaments. Hearing a tune plain never changes
+  your transcript, its accents, or the link that Share gives.
+
 ## Practising
 
 **Learn** begins a lesson on the whole tune at 100%. It waits for each note, and has four controls.
@@ -64,6 +86,8 @@ Each of them restarts the lesson, and **Again** keeps the part and the speed.
   the bag is your job, with your own helpers.
 - Once the pipe has struck in, the drum counts four beats, and then taps each beat until the run
   ends. A link has only the count, at 500 ms a beat. The drum obeys Volume.
+- Until the first note's window opens, the piper says "Steady! Wait for the count." where he would
+  say "Steady! Now play."
 - The first note is due on the fifth beat, except that Scotland the Brave's opening E comes half a
   beat sooner. The rest follow by their lengths. The strip and the lit key follow the clock.
 - A key counts for the earliest unplayed note of its pitch that's due within 240 ms either way, and
@@ -76,6 +100,7 @@ Each of them restarts the lesson, and **Again** keeps the part and the speed.
   chooses the one with most notes not on time, if there are any, and the earliest in a tie.
 - A run is abandoned if the bag empties, the tab is hidden, a recital starts, or you use Stop, Part,
   Speed, Learn or Leave tune. The drum stops, there's no score, and any lesson waits at its first note.
+  Keys in the groan that follows count in that lesson.
 
 A few things are less obvious:
 
