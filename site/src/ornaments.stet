@@ -1,6 +1,6 @@
 // Chooses the grace notes that lead from one melody note to the next.
 import ./movements
-import ./notes { Accent, Note }
+import ./notes { Accent, Note, Press }
 
 pub table Kind   | label: Str         | about: Str {
   plain          | "Plain change"     | "The pitch changes, so nothing has to come between the notes."
@@ -41,6 +41,29 @@ pub fn between(previous: Note, next: Note, accent: Accent) -> Ornament {
     :firm => firm(previous, next)
     :heavy => heavy(previous, next)
   }
+}
+
+// How the piper plays a tune's note. A light accent is as plain as a pipe can be, since without its
+// one grace note a repeat would merge with the note before it.
+pub fn as_played(written: Press, is_dressed: Bool) -> Press {
+  claim result.note == written.note
+  claim if is_dressed { result == written }
+
+  // Played plain, a change of note has no grace note, and a repeat has just one.
+  claim every previous: Note {
+    is_dressed
+      or between(previous, result.note, result.accent).graces.size
+        == (if previous == written.note { 1 } else { 0 })
+  }
+
+  // Two notes never merge, and none has more grace notes to fit in than the tune gave it.
+  claim every previous: Note {
+    graces = between(previous, result.note, result.accent).graces
+    notes.are_distinct([previous] + graces + [written.note])
+      and graces.size <= between(previous, written.note, written.accent).graces.size
+  }
+
+  if is_dressed { written } else { Press { ..written, accent: :light } }
 }
 
 fn made(kind: Kind, graces: [Note]) -> Ornament { Ornament { kind, graces } }

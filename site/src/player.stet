@@ -16,6 +16,9 @@ pub var written = keeping.load()
 pub var accent = Accent.firm
 pub var lesson: Lesson? = none
 
+// Whether the staff shows ornaments, and the piper plays them. The player's own keys always do.
+pub var wants_ornaments = true
+
 // The transcript of whoever played last, which ends on the note that the fingers are on.
 pub live shown = recital.latest?.written else @written
 
@@ -39,6 +42,8 @@ task keep_when_leaving {
 }
 
 pub fn choose_accent(chosen: Accent) { @accent = chosen }
+
+pub fn toggle_ornaments() { @wants_ornaments = not @wants_ornaments }
 
 pub fn press(note: Note, is_stressed: Bool, time_stamp: F64) {
   recital.hand_back()

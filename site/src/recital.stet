@@ -2,6 +2,7 @@
 // ever holds what they pressed.
 import ./chanter
 import ./notation { Beat }
+import ./ornaments
 import ./player
 import ./practice
 import ./speaker { Speaker }
@@ -37,10 +38,12 @@ action perform(beats: List<Beat>, speed: Speed) {
   await sleep(settling_time)
   for beat in beats {
     // A link can ask for more than the chanter can play. If he ran ahead of the sound, he'd let the
-    // air out with notes still to come.
+    // air out with notes still to come. He allows for ornaments that he leaves out too, so that a
+    // tune has the same rhythm either way.
     needed = chanter.time_needed(player.shown.last_note(), beat.press)
-    if edit @latest is some(recital) { recital.written.write(beat.press, Clock.now().ms(), true) }
-    Speaker.send(:play(beat.press))
+    press = ornaments.as_played(beat.press, player.wants_ornaments)
+    if edit @latest is some(recital) { recital.written.write(press, Clock.now().ms(), true) }
+    Speaker.send(:play(press))
     await sleep(max(Duration.from_ms(speed.stretch(beat.ms)), needed))
   }
 

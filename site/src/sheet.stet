@@ -12,8 +12,6 @@ import ./tunes
 // Drawing thousands of notes would make each key slow, so the older ones wait to be asked for.
 const notes_at_a_time = 150
 
-var shows_ornaments = true
-
 // The link from the latest Share, if the browser wouldn't copy it.
 var uncopied: Text? = none
 
@@ -25,8 +23,8 @@ pub view Sheet() {
       <h2>{recital.latest?.title else "Your transcript"}</h2>
       <p class="tally">{tally()}</p>
       <div class="tools">
-        <button class="small" on.click={@shows_ornaments = not @shows_ornaments}>
-          if @shows_ornaments { "Remove ornaments" } else { "Restore ornaments" }
+        <button class="small" on.click={player.toggle_ornaments()}>
+          if player.wants_ornaments { "Remove ornaments" } else { "Restore ornaments" }
         </button>
         if recital.latest is none {
           <OwnTools/>
@@ -117,7 +115,7 @@ view Paper() {
             tabindex="-1"
             on.click={study.show(i)}
           >
-            <staff.Written entry={entry} shows_ornament={@shows_ornaments}/>
+            <staff.Written entry={entry} shows_ornament={player.wants_ornaments}/>
           </button>
         }
         <staff.Blank/>
@@ -130,12 +128,12 @@ fn tally() -> Text {
   if @entries.is_empty() { return "Melody in black, grace notes in red" }
   count = @entries.size.with_noun("note", "notes")
   verb = if recital.latest is none { "pressed" } else { "played" }
-  if not @shows_ornaments { return "{count}, exactly as {verb}" }
+  if not player.wants_ornaments { return "{count}, exactly as {verb}" }
   "{count} {verb}, {player.shown.grace_count().with_noun("grace note", "grace notes")} added"
 }
 
 fn describe(entry: Entry) -> Text {
   note = "{entry.press.note.label}{if entry.is_heard { "" } else { ", unheard" }}"
-  if not @shows_ornaments or entry.ornament.graces.is_empty() { return note }
+  if not player.wants_ornaments or entry.ornament.graces.is_empty() { return note }
   "{entry.ornament.kind.label} to {note}"
 }

@@ -1,0 +1,180 @@
+// The piper, while the ornaments are removed.
+import test_tabs { BrowserTab, becomes_true, css, open_tab, wait }
+import ./chanter { Chanter }
+import ./helpers { FakeSpeaker, entry, letters, play, reading }
+import ./speaker { Speaker }
+
+with test_tabs, Speaker = FakeSpeaker {}
+
+// A new page, with both helpers on and the pipe sounding its opening E.
+fn sounding(address: Str = "/") -> BrowserTab {
+  tab = open_tab(address)
+  tab.set_frame_rate(10)
+  for label in ["Auto breath", "Auto arm", "Breathe"] { tab.click(label) }
+  wait(1s)
+  tab
+}
+
+// Every note that a chanter sounds for the page's cues, from the opening E.
+fn heard() -> Text {
+  // A sample lasts a second, so each one moves it on by a note.
+  var pipe = Chanter(1, :e)
+  for cue in Speaker.cues {
+    if cue is :play(press) { pipe.play(press) }
+    if cue is :rest_on(note) { pipe.rest_on(note) }
+  }
+
+  var line = "E"
+  loop {
+    before = pipe.note()
+    pipe.advance(true)
+    if pipe.note() == before { return line }
+    line += " {pipe.note().letter}"
+  }
+}
+
+fn notes_sent() -> Int { Speaker.cues.count(cue => cue is :play(_)) }
+
+// Expects the piper's next notes to reach the speaker after just these gaps.
+fn expect_notes_after(gaps_ms: [Int]) {
+  for gap_ms in gaps_ms {
+    before = notes_sent()
+    wait(Duration.from_ms(gap_ms - 1))
+    expect notes_sent() == before
+    wait(1ms)
+    expect notes_sent() == before + 1
+  }
+}
+
+fn tally(tab: BrowserTab) -> Text { tab.texts(css(".tally")).join("") }
+
+fn shared_link(tab: BrowserTab) -> Text {
+  tab.click("Share")
+  tab.copied() else panic("Share copied nothing")
+}
+
+test "Play back is plain and then dressed, and leaves the player's tune and link alone" {
+  set_time_limit(120s)
+  tab = sounding()
+  tab.click("Heavy")
+  for key in ["2", "4", "5", "6"] {
+    tab.press(key)
+    wait(1s)
+  }
+
+  dressed = "HG LA LG LA LG LA HG C D C LG D C D HG E F E"
+  link = shared_link(tab)
+  expect link.ends_with("#tune=!A100_!c100_!d100_!e150")
+  tab.click("Remove ornaments")
+  expect shared_link(tab) == link
+  tab.click("Play back")
+  expect_notes_after([800, 1_000, 1_000, 1_000])
+  wait(5s)
+  expect heard() == "E {dressed} LA C D E" and reading(tab) == "Silent"
+
+  tab.click("Restore ornaments")
+  expect tally(tab) == "4 notes played, 0 grace notes added" and tab.count(css(".graces")) == 0
+  tab.click(css("#entry-1"))
+  expect tab.is_visible("Plain change to C") and tab.texts(css(".steps button")) == ["Low A", "C"]
+  tab.click("Back to yours")
+  expect tally(tab) == "4 notes pressed, 14 grace notes added" and shared_link(tab) == link
+
+  tab.click("Play back")
+  wait(9s)
+  expect heard() == "E {dressed} LA C D E {dressed}"
+  expect [1, 2, 3, 4].map(n => entry(tab, n))
+    == ["Birl to Low A", "Doubling to C", "Throw to D", "Doubling to E"]
+  expect tally(tab) == "4 notes played, 14 grace notes added"
+}
+
+test "a lesson's Hear is plain at the lesson's speed, and no key flickers" {
+  set_time_limit(120s)
+  tab = sounding()
+  tab.click("Remove ornaments")
+  tab.click("Learn Amazing Grace")
+  tab.type("Part", "Phrase 1")
+  tab.type("Speed", "50%")
+  tab.click("Hear")
+  for gap_ms in [800, 1_480, 2_960, 740, 740, 2_960, 1_480, 2_960, 1_480] {
+    expect_notes_after([gap_ms])
+    expect tab.count(css(".flick, .notes circle")) == 0
+  }
+
+  wait(3s)
+  expect heard() == "E LA D F D F E D B LA"
+  tab.click("Back to yours")
+  expect letters(tab) == ""
+}
+
+test "restoring or removing the ornaments takes effect from his next note" {
+  tab = sounding(address: "/#tune=!A100_!c100_!d100_!e100")
+  is_plain_first = each(true, false)
+  if is_plain_first { tab.click("Remove ornaments") }
+  tab.click("Hear it")
+  expect_notes_after([800, 1_000])
+  wait(500ms)
+  tab.click(if is_plain_first { "Restore ornaments" } else { "Remove ornaments" })
+  expect_notes_after([500, 1_000])
+  wait(2s)
+  if is_plain_first {
+    expect heard() == "E LA C LG D C D HG E F E"
+    expect tally(tab) == "4 notes played, 6 grace notes added"
+  } else {
+    expect heard() == "E HG LA LG LA LG LA HG C D C D E"
+    tab.click("Restore ornaments")
+    expect tally(tab) == "4 notes played, 8 grace notes added"
+  }
+}
+
+test "after a plain Listen, the player's own key still has its ornament" {
+  tab = sounding()
+  tab.click("Remove ornaments")
+  tab.click("Listen to Amazing Grace")
+  wait(2s)
+  expect heard() == "E LA D"
+  tab.click("Stop")
+  tab.click("Back to yours")
+  expect becomes_true(5s, () => reading(tab) == "Silent")
+  tab.click("Breathe")
+  wait(1s)
+  tab.click("Heavy")
+  play(tab, "4")
+  expect heard() == "E LA D " + "E HG C D C"
+  expect letters(tab) == "C" and tab.count(css(".graces")) == 0
+  tab.click("Restore ornaments")
+  expect tally(tab) == "1 note pressed, 3 grace notes added"
+}
+
+test "the player's keys keep the tune's ornaments in a lesson and in a run" {
+  tab = sounding(address: "/#tune=!c100")
+  tab.click("Remove ornaments")
+  tab.click("Learn it")
+  if each(true, false) {
+    tab.click("Play in time")
+    wait(2600ms)
+  }
+
+  play(tab, "4")
+  tab.click("Restore ornaments")
+  expect heard() == "E HG C D C" and entry(tab, 1) == "Doubling to C"
+}
+
+test "a repeat keeps one grace note, even of the opening E, and his transcript has it" {
+  tab = sounding(address: "/#tune=!e50_!A50_!A50_.c50_.c50")
+  tab.click("Remove ornaments")
+  tab.click("Hear it")
+  wait(3s)
+  expect heard() == "E LA E LA E LA C LG C" and letters(tab) == "E LA LA C C"
+  expect tab.count(css(".graces")) == 0 and tab.count(css(".key:first-child .flick")) == 1
+  tab.click("Restore ornaments")
+  expect tally(tab) == "5 notes played, 3 grace notes added"
+  expect [1, 2, 3, 4, 5].map(n => entry(tab, n))
+    == ["Strike to E", "Low A", "Grace note to Low A", "C", "Strike to C"]
+}
+
+test "a link that's too quick for its ornaments has the same rhythm without them" {
+  tab = sounding(address: "/#tune=!A1_!A1_.c1_d1_!e20_B1")
+  if each(true, false) { tab.click("Remove ornaments") }
+  tab.click("Hear it")
+  expect_notes_after([800, 120, 80, 40, 20, 200])
+}
