@@ -58,20 +58,30 @@ def the_sound_follows_the_player():
         expect(tab.run(OPACITIES), ["0.4"] + ["1"] * 14 + ["0.4"])
 
 
+def hear_link(tab, window_ms=16):
+    tab.click("Hear it")
+    samples = tab.record(0)
+
+    def has_ended():
+        samples.extend(tab.record(0.1))
+        return tab.run(READING) in ("Groaning", "Silent")
+
+    tab.wait_until("the tune to end", has_ended)
+    return notes_in(samples, tab.sample_rate, window_ms)
+
+
 def the_quickest_link_loses_no_note_at_192_khz():
     # These are 200 birls, each of which asks for 10 ms, and then a long note.
     with open_tab("/#tune=A20_" + "!A1_" * 200 + "e200", 192_000) as tab:
         strike_in_on_b(tab)
-        tab.click("Hear it")
-        samples = tab.record(0)
+        expect(hear_link(tab, window_ms=8)[:803], "BA" + "GAGA" * 200 + "e")
 
-        def has_ended():
-            samples.extend(tab.record(0.1))
-            return tab.run(READING) in ("Groaning", "Silent")
 
-        tab.wait_until("the tune to end", has_ended)
-        heard = notes_in(samples, tab.sample_rate, window_ms=8)
-        expect(heard[:803], "BA" + "GAGA" * 200 + "e")
+def the_piper_plays_plain_but_for_a_repeat():
+    with open_tab("/#tune=!A40_!c40_!c40_!d40_!e200", 48_000) as tab:
+        strike_in_on_b(tab)
+        tab.click("Remove ornaments")
+        expect(hear_link(tab)[:7], "BAcGcde")
 
 
 def a_browser_without_web_audio_is_told_so():
@@ -83,4 +93,5 @@ def a_browser_without_web_audio_is_told_so():
 
 the_sound_follows_the_player()
 the_quickest_link_loses_no_note_at_192_khz()
+the_piper_plays_plain_but_for_a_repeat()
 a_browser_without_web_audio_is_told_so()

@@ -1,7 +1,8 @@
 // The piper, while the ornaments are removed.
 import test_tabs { BrowserTab, becomes_true, css, open_tab, wait }
 import ./chanter { Chanter }
-import ./helpers { FakeSpeaker, entry, letters, play, reading }
+import ./helpers { FakeSpeaker, entry, letters, note_count, play, reading }
+import ./notes { Press }
 import ./speaker { Speaker }
 
 with test_tabs, Speaker = FakeSpeaker {}
@@ -177,4 +178,49 @@ test "a link that's too quick for its ornaments has the same rhythm without them
   if each(true, false) { tab.click("Remove ornaments") }
   tab.click("Hear it")
   expect_notes_after([800, 120, 80, 40, 20, 200])
+}
+
+// Each of the player's presses, and whether the piper is to play it plain.
+type Turns = List<(Press, Bool)> where 1 <= it.size <= 5
+
+test "however the button is used, he plays the same melody, and the player's tune is untouched" (
+  turns: Turns,
+) {
+  set_time_limit(120s)
+  tab = sounding()
+  for (press, _) in turns {
+    tab.click(press.accent.label)
+    tab.click("Play {press.note.label}")
+    wait(200ms)
+  }
+
+  own_entries = List.filled_by(turns.size, i => entry(tab, i + 1))
+  link = shared_link(tab)
+  melody = letters(tab)
+  tab.click("Play back")
+  var was_plain = false, graces = 0
+  for i, (press, is_plain) in turns {
+    if is_plain != was_plain { tab.click(css(".tools button:first-child")) }
+    was_plain = is_plain
+    before = heard()
+    expect_notes_after([if i == 0 { 800 } else { 200 }])
+    added = heard()[before.size..].words().list().size
+    expect heard().ends_with(" {press.note.letter}")
+    if is_plain {
+      expect added == (if before.ends_with(" {press.note.letter}") { 2 } else { 1 })
+    }
+
+    graces += added - 1
+  }
+
+  if was_plain { tab.click("Restore ornaments") }
+  expect letters(tab) == melody and tab.count(css(".graces ellipse")) == graces
+  for i, (_, is_plain) in turns {
+    // His first ornament starts from the player's last note, and not from the opening E.
+    if i > 0 and not is_plain { expect entry(tab, i + 1) == own_entries[i] }
+  }
+
+  tab.click("Back to yours")
+  expect List.filled_by(note_count(tab), i => entry(tab, i + 1)) == own_entries
+  expect shared_link(tab) == link
 }

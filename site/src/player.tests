@@ -5,7 +5,7 @@ import ./synth { Cue }
 
 with test_tabs, Speaker = FakeSpeaker {}
 
-type Deed = press(Note) | breathe | stop | listen | clear
+type Deed = press(Note) | breathe | stop | listen | clear | toggle_ornaments
 
 // The notes that the synthesizer would sound for its latest press, from the note before it.
 fn last_sounded(cues: [Cue]) -> List<Text> {
@@ -44,6 +44,7 @@ fn check_session(deeds: [Deed]) {
         tab.click("Clear")
         pressed.clear()
       }
+      :toggle_ornaments => tab.click(css(".tools button:first-child"))
     }
 
     count = note_count(tab)
@@ -61,6 +62,12 @@ test "in any session, what's shown is what was pressed and what was sounded" (de
 
 test "the sound and the transcript agree as the pipe changes hands" {
   check_session([:press(:b), :press(:high_g), :listen, :press(:high_g), :clear, :press(:c)])
+}
+
+test "they agree while the ornaments are removed too" {
+  check_session([
+    :toggle_ornaments, :press(:low_a), :listen, :press(:c), :toggle_ornaments, :listen,
+  ])
 }
 
 test "a breath in the middle of a recital doesn't move the piper's fingers" {
