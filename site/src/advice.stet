@@ -10,20 +10,20 @@ pub table Advice | words: Str {
   ease           | "That's sharp. Ease off."
   settling       | "Finding the pitch…"
   steady         | "Steady! Now play."
+  wait_for_count | "Steady! Wait for the count."
   listen         | "Listen! Or play a key to take over."
   dying          | "The bag's empty. Urrrrgh…"
 }
 
+// Whose turn it is to be heard. The drum's lasts until a run's first note can be played.
+pub type Turn = player | piper | drum
+
 // `has_fingered_in_vain` is whether their last note went unheard.
-pub fn about(
-  pipe: Bag,
-  helpers: Helpers,
-  has_fingered_in_vain: Bool,
-  is_listening: Bool,
-) -> Advice {
+pub fn about(pipe: Bag, helpers: Helpers, has_fingered_in_vain: Bool, turn: Turn) -> Advice {
   spec is_sounding = pipe.phase == :sounding
   spec needs_breath = pipe.air < 4_000 and pipe.lungs is not :blowing(_) and not helpers.breath
   spec can_tune = is_sounding and not needs_breath
+  spec is_ready = can_tune and 9_600 <= pipe.pressure <= 10_400
 
   // Each piece of advice is given exactly when it applies, and air comes before tuning.
   claim (result == :strike_in) == (pipe.phase == :silent and not has_fingered_in_vain)
@@ -34,10 +34,12 @@ pub fn about(
   claim (result == :squeeze) == (can_tune and not helpers.arm and pipe.pressure < 9_600)
   claim (result == :ease) == (can_tune and not helpers.arm and pipe.pressure > 10_400)
   claim (result == :settling) == (can_tune and helpers.arm and not 9_600 <= pipe.pressure <= 10_400)
-  claim if result is :steady | :listen { (result == :listen) == is_listening }
+  claim (result == :steady) == (is_ready and turn == :player)
+  claim (result == :listen) == (is_ready and turn == :piper)
+  claim (result == :wait_for_count) == (is_ready and turn == :drum)
 
   // Nobody is told that all's well with a bag that's empty or out of tune.
-  claim if result is :steady | :listen { pipe.air > 0 and pipe.is_steady() }
+  claim if result is :steady | :listen | :wait_for_count { pipe.air > 0 and pipe.is_steady() }
 
   // Nobody is told to do a job that's being done for them.
   claim if helpers.breath { result != :breathe }
@@ -52,7 +54,11 @@ pub fn about(
     :striking_in => :filling
     :groaning => :dying
     :sounding if pipe.needs_breath(helpers) => :breathe
-    :sounding if pipe.is_steady() => if is_listening { :listen } else { :steady }
+    :sounding if pipe.is_steady() => match turn {
+      :player => :steady
+      :piper => :listen
+      :drum => :wait_for_count
+    }
     :sounding if helpers.arm => :settling
     :sounding => if pipe.pressure < bag.true_pressure { :squeeze } else { :ease }
   }

@@ -28,7 +28,7 @@ test "a player who does just what they're told, half a second late, is in tune m
         else => {}
       }
 
-      told = about(pipe, Helpers {}, false, false)
+      told = about(pipe, Helpers {}, false, :player)
     }
 
     pipe.tick(squeeze)

@@ -24,6 +24,7 @@ pub var now_ms = -notice_ms
 pub live is_under_way = keep_the_beat.running
 pub live finished: Run? = if @is_under_way { none } else { @run }
 pub live notes_passed: Int? = @run?.times.notes_passed(@now_ms)
+pub live is_counting_in = @run?.is_counting_in(@now_ms) else false
 
 pub fn start(lesson: Lesson) {
   player.restart_lesson()

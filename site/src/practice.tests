@@ -1,7 +1,7 @@
 import test_tabs { BrowserTab, becomes_true, css, open_tab, wait }
 import ./helpers {
-  FakeSpeaker, Stopwatch, book_times, entry, letters, play, practising, progress, reading, score,
-  strip,
+  FakeSpeaker, Stopwatch, advice, book_times, entry, letters, play, practising, progress, reading,
+  score, strip,
 }
 import ./keys
 
@@ -193,6 +193,36 @@ test "the count shows 1 to 4, and lights up at each tap and no other time" {
     expect tab.count(css(".struck")) == (if is_link and beat >= 4 { 0 } else { 1 })
     watch.wait_until(watch.now_ms + 200)
     expect tab.count(css(".struck")) == 0
+  }
+}
+
+test "the piper says to wait for the count, until the first note's window opens" {
+  (speed, waiting, playing) = each(
+    ("100%", [-500, 0, 1_600, 1_660], [1_680, 1_760]),
+    ("50%", [-500, 0, 1_760, 3_340], [3_360, 3_840]),
+  )
+
+  tab = practising("Learn Twinkle, Twinkle", speed: speed)
+  expect advice(tab) == "Steady! Now play."
+  var watch = begin_run(tab)
+  for at_ms in waiting[..] + playing {
+    watch.wait_until(at_ms)
+    expect advice(tab)
+      == (if waiting.has(at_ms) { "Steady! Wait for the count." } else { "Steady! Now play." })
+  }
+}
+
+test "during the count he still minds the tuning, and he stops waiting if the run is abandoned" {
+  tab = practising("Learn Twinkle, Twinkle")
+  var watch = begin_run(tab)
+  if each(true, false) {
+    tab.type("Arm", "100")
+    watch.wait_until(500)
+    expect advice(tab) == "That's sharp. Ease off."
+  } else {
+    watch.wait_until(500)
+    tab.type("Part", "Phrase 2")
+    expect advice(tab) == "Steady! Now play."
   }
 }
 

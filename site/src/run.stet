@@ -41,6 +41,13 @@ spec fn Run.could_take(self, position: Int, note: Note, at_ms: Int) -> Bool {
     and @is_within(position, at_ms, 240)
 }
 
+// Whether the first note's window has still to open.
+pub fn Run.is_counting_in(self, at_ms: Int) -> Bool {
+  claim result == (at_ms < @times.due_ms[0] and not @is_within(0, at_ms, 240))
+
+  at_ms < @times.due_ms[0] - @times.window_ms()
+}
+
 // Judges a key, and gives the accent of the note that it counts for.
 pub fn Run.hear(edit self, note: Note, at_ms: Int, is_steady: Bool) -> Accent? {
   spec before = old self
@@ -95,7 +102,7 @@ pub fn Run.hear(edit self, note: Note, at_ms: Int, is_steady: Bool) -> Accent? {
     }
   }
 
-  if @times.due_ms[0] - @times.window_ms() <= at_ms < @times.end_ms { @slips += 1 }
+  if not @is_counting_in(at_ms) and at_ms < @times.end_ms { @slips += 1 }
   none
 }
 

@@ -25,7 +25,7 @@
   font: 700 1.1rem/1.25 var(--font-heading);
 }
 
-.advice.steady { background: #c9f3d9 }
+.advice:is(.steady, .wait_for_count) { background: #c9f3d9 }
 .advice:is(.breathe, .no_air, .dying) { background: #ffc7b5 }
 
 .how { position: absolute; bottom: 6px; left: 12px; max-width: 7.5rem; color: var(--gold); font-size: 0.8rem; line-height: 1.25 }

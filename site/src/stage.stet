@@ -1,11 +1,12 @@
 // The top of the page: the piper in his glen, with the teacher's advice and the gauges.
-import ./advice
+import ./advice { Turn }
 import ./bag
 import ./flurry
 import ./gauges
 import ./glen
 import ./piper
 import ./player
+import ./practice
 import ./recital
 import ./wind
 
@@ -35,12 +36,17 @@ fn continue_drag(event: PointerEvent) {
 
 fn end_drag(event: PointerEvent) { _ = @held.swap_remove(event.id) }
 
+fn whose_turn() -> Turn {
+  if recital.playing is not none { return :piper }
+  if practice.is_counting_in { :drum } else { :player }
+}
+
 pub view Stage() {
   live tip = advice.about(
     wind.pipe,
     wind.helpers,
     player.shown.entries.last()?.is_heard == false,
-    recital.playing is not none,
+    whose_turn(),
   )
 
   <section id="stage" class="stage" aria-label="The pipe">
