@@ -178,6 +178,17 @@ test "an abandoned run stops its drum, has no score, and leaves the lesson at it
   expect progress(tab) == "1 of 2"
 }
 
+test "a key in the groan after an abandoned run counts in the waiting lesson" {
+  tab = practising("Learn it", address: "/#tune=A50_c50")
+  var watch = begin_run(tab)
+  watch.wait_until(1_000)
+  tab.click("Stop")
+  watch.press([("2", 1_200), ("9", 1_300)])
+  expect reading(tab) == "Groaning" and progress(tab) == "1 of 2"
+  play(tab, "4")
+  expect score(tab).ends_with("0 of 2 notes were in tune, with 1 slip.")
+}
+
 test "the count shows 1 to 4, and lights up at each tap and no other time" {
   is_link = each(true, false)
   tab = practising(
