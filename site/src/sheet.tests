@@ -21,6 +21,14 @@ test "a tune outlasts a reload" {
   expect letters(tab) == "LA B C"
 }
 
+test "a reload puts the ornaments back on" {
+  tab = open_tab("/")
+  play(tab, "2")
+  tab.click("Remove ornaments")
+  tab.reload()
+  expect tab.count(css(".graces")) == 1 and tab.is_visible("Remove ornaments")
+}
+
 test "a pause saves the tune, in case the tab crashes" {
   tab = open_tab("/")
   tab.click("Play D")
