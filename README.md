@@ -190,14 +190,27 @@ finishes its cycles and plays the line's note, and that the page's cues reach it
 Those tests name every cycle in the samples of generated playing, at five rates from 16 to 192 kHz.
 
 **The piper doesn't run ahead of the sound.** He allows 20 ms for each note and grace note, even if
-a link asks for less. It's only tested that the sound then ends within a second of him. Nothing holds
-your own keys back, so above some 70 notes and grace notes a second, the sound falls behind.
+a link asks for less, and even for those that he leaves out. It's only tested that the sound then ends
+within a second of him. Nothing holds your own keys back, so above some 70 notes and grace notes a
+second, the sound falls behind.
 
 **The sound comes out.** This is only tested. test/speaker.py plays the built page in Chromium, and
 records what's sent to the speaker. It hears the nine notes, three ornaments, the bass drone, the
 volume, a bend, a key in the groan and the silence after it, and all 800 notes of a link with 200
 birls at 192 kHz. test/interruptions.py suspends the sound as a phone call would, and hears that the
 next breath brings back a pipe that obeys. No test can say whether the tone is good.
+
+### Playing plain
+
+**Plain or dressed, the piper plays the same melody notes, in the same order.** It's proved that
+playing a note plain keeps its pitch, that it has no grace note unless it's a repeat, and then just
+one, and that a dressed note is played as written. That he goes through the tune in order and in time,
+obeys the button from his next note, and writes what he sounds, is only tested. test/speaker.py hears
+a plain tune with a repeat in Chromium.
+
+**Hearing a tune plain never changes your transcript, its accents, or the link that Share gives.**
+This is only tested, over generated tunes with the button pressed between any of their notes. So is
+that your own keys keep their ornaments.
 
 ### Playing in time
 
@@ -216,6 +229,9 @@ clocks that part, after Esc or a pause, and with no volume.
 **In a run, the pipe plays and writes just what you press,** with its ornaments, and never a note
 that you missed. The compiler's check on who may write notes covers runs too. That they send no notes
 of their own to the synthesizer is only tested.
+
+It's proved that the wait for the count ends just as the first note's window opens. That the piper's
+advice follows it on the page is only tested.
 
 It's proved that the phrase that's offered has the most faults, and is the earliest in a tie.
 Counting a phrase's faults is only tested. So are the phrases' sizes, Hear, and starting and
@@ -238,8 +254,8 @@ These are proved:
   to the pressure, the clock that drives it, and the silence in a hidden tab, are only tested.
 - Each piece of advice is given in just the state of the bag that it's about, air comes before
   tuning, and you're never told to top up or squeeze while a helper has that job. Its words, and
-  whether the page knows which helpers are on, that you're listening or that your last note was
-  silent, are only tested.
+  whether the page knows which helpers are on, that you're listening or being counted in, or that
+  your last note was silent, are only tested.
 - A lesson moves on for the right note and no other, and counts every other note as a slip until
   the tune ends. That it hears the notes that sound, including those in the groan, and no others, is
   only tested.
