@@ -151,119 +151,106 @@ hole. No other finger stirs, so the top ring finger stays down for the high G.
     stet prove --thorough
     stet test --thorough --scripts    # the scripts need Python 3 and Chromium
 
+The proofs cover the rules, and stop short of the browser. **That the page hands each key to those
+rules once, shows their answers, and sounds the right notes, is only tested,** partly over generated
+sessions. That goes for every rule below. REVIEWS.md has the bugs that have been found there.
+
 ### The four main rules
 
 **Two equal melody notes always have a different note between them.** This is proved of the
-ornament for every pair of notes and every accent, of every transcript, and of the line of notes
-that the synthesizer has still to play.
+ornament for every pair of notes and every accent, of every transcript, and of the queue of notes
+that are waiting to be sounded.
 
-**The pipe sounds one note at a time,** over its drones. The chanter holds a single note and has a
-single oscillator. A test measures the samples to see that nothing is left of the previous note.
+**The pipe sounds one note at a time,** over its drones. It's built that way, with a single
+oscillator for the melody. That nothing is left of the previous note is only tested.
 
-**Ornaments use only the nine notes.** They're made of the same type as the melody, which has nine
-cases. It's proved that the table of pitches is the just scale on 480 Hz. That the samples have
-those pitches is only tested. Uneven pressure bends grace notes and melody alike.
+**Ornaments use only the nine notes.** The program has no way to name a tenth. It's proved that
+their listed pitches are the just scale on a low A of 480 Hz. Uneven pressure bends grace notes and
+melody alike.
 
 **Removing the ornaments leaves exactly what was pressed.** It's proved that writing a press adds
-just that press to the melody and changes nothing before it, and that writing old presses out again
-keeps each as it was. The compiler checks that notes are written only by the keys' handlers, a
-recital, Undo and the opening of the page. That each key is written once, that Undo and a reload
-bring back the right presses, and that the staff draws what's written, is only tested.
-test/number_pad.py holds down the pad's keys and the top row's in Chromium, with the focus on either
-slider or on a key.
+just that press to the melody, and changes nothing before it. The compiler checks that only a key, a
+recital, Undo and the opening of the page can write notes. That Undo and a reload bring back the
+right presses is only tested, and going Back in the browser can lose them.
 
 ### The sound
 
-**While the pipe sounds, no note is skipped, or too short to hear,** however fast you press. It's
-proved that each press that reaches the synthesizer adds its ornament and its note to the end of the
-line, in order, that the line is stepped once for each sample, and that it leaps to its last note
-just when the reeds have no pressure. The last two assume that Stet's runtime makes no such calls of
-its own. Of those steps, it's proved that:
+**While the pipe sounds, no note is skipped, or too short to hear,** however fast you press. Notes
+wait their turn in a queue, and it's proved that:
 
-- Notes leave the line one at a time, in order.
+- Each press joins the end of the queue with its ornament, and notes leave it one at a time, in order.
 - Each lasts at least 12 ms, and at least 36 ms if fewer than seven are waiting when it ends.
-- One that has lasted 60 ms gives way to the next at the end of its cycle. With 28 waiting, 12 ms is
-  enough.
+- The queue keeps moving. A note that has lasted 60 ms gives way to the next as soon as its sound
+  wave completes a cycle. With 28 or more waiting, 12 ms is enough.
+- The queue moves on with each sample of sound, and drops its waiting notes just when the pressure
+  is zero. This one assumes that Stet's runtime never moves the queue itself.
 
-The proof stops at the oscillator, which works in floats. That it has the device's sample rate,
-finishes its cycles and plays the line's note, and that the page's cues reach it, is only tested.
-Those tests name every cycle in the samples of generated playing, at five rates from 16 to 192 kHz.
+That the sound follows the queue, at the right pitch and pace, is only tested, at five sample rates
+from 16 to 192 kHz.
 
 **The piper doesn't run ahead of the sound.** He allows 20 ms for each note and grace note, even if
-a link asks for less, and even for those that he leaves out. It's only tested that the sound then ends
-within a second of him. Nothing holds your own keys back, so above some 70 notes and grace notes a
-second, the sound falls behind.
+a link asks for less, and even for those that he leaves out. This is only tested, as is that the
+sound then ends within a second of him. Nothing holds your own keys back, so above some 70 notes and
+grace notes a second, the sound falls behind.
 
-**The sound comes out.** This is only tested. test/speaker.py plays the built page in Chromium, and
-records what's sent to the speaker. It hears the nine notes, three ornaments, the bass drone, the
-volume, a bend, a key in the groan and the silence after it, and all 800 notes of a link with 200
-birls at 192 kHz. test/interruptions.py suspends the sound as a phone call would, and hears that the
-next breath brings back a pipe that obeys. No test can say whether the tone is good.
+**The sound comes out.** This is only tested, by recording the built page in Chromium. No test can
+say whether the tone is good.
 
 ### Playing plain
 
-**Plain or dressed, the piper plays the same melody notes, in the same order.** It's proved that
-playing a note plain keeps its pitch, that it has no grace note unless it's a repeat, and then just
-one, and that a dressed note is played as written. That he goes through the tune in order and in time,
-obeys the button from his next note, and writes what he sounds, is only tested. test/speaker.py hears
-a plain tune with a repeat in Chromium.
+**Plain or dressed, the piper plays the same melody notes, in the same order.** What's proved is
+about one note at a time. Played plain, it keeps its pitch, and has one grace note if it's a repeat
+and none otherwise. Dressed, it's played as written. That he goes through the tune in order and in
+time, obeys the button from his next note, and writes what he sounds, is only tested.
 
 **Hearing a tune plain never changes your transcript, its accents, or the link that Share gives.**
-This is only tested, over generated tunes with the button pressed between any of their notes. So is
-that your own keys keep their ornaments.
+This is only tested. So is that your own keys keep their ornaments.
 
 ### Playing in time
 
 **A finished run gives each note exactly one verdict, and no key counts for two notes.** This is
-proved. So is which note a key counts for, its verdict and accent, which keys are slips or in tune,
-and that no key changes the verdict of a note that has been played. That the page hands over each
-key once, with its true time and steadiness, and shows the right score and verdicts, is only tested.
+proved. So is which note a key counts for, its verdict and accent, which keys are slips, and that no
+key changes the verdict of a note that has been played. Telling when a key went down and whether the
+needle was in the green, and adding up the verdicts for the score, are only tested.
 
-**Nothing that you play moves the beat, and the drum and the notes never drift apart.** It's proved
-that judging a key leaves the run's timetable as it was, and that every note and tap in that is
-within half a millisecond of its exact time, at any speed and however long the tune. That each tune
-has the right beat, and that the strip, the count and the sound follow the timetable with no tap
-missing, is only tested. test/drum.py finds the taps in Chromium's samples, on a busy page, with
-clocks that part, after Esc or a pause, and with no volume.
+**Nothing that you play moves the beat, and the drum and the notes never drift apart.** This is
+proved of the times that are planned for a run. No key changes them, and each note and tap is
+planned to within half a millisecond, at any speed and however long the tune. That each tune has the
+right beat, and that the strip, the count and the drum keep to the plan, is only tested. After a
+stall, one tap can sound off the beat.
 
 **In a run, the pipe plays and writes just what you press,** with its ornaments, and never a note
-that you missed. The compiler's check on who may write notes covers runs too. That they send no notes
-of their own to the synthesizer is only tested.
+that you missed. This is only tested, apart from the compiler's check above on what can write notes.
 
-It's proved that the wait for the count ends just as the first note's window opens. That the piper's
-advice follows it on the page is only tested.
+**"Wait for the count" ends just as the first note's window opens.** That moment is proved.
 
-It's proved that the phrase that's offered has the most faults, and is the earliest in a tie.
-Counting a phrase's faults is only tested. So are the phrases' sizes, Hear, and starting and
-abandoning a run.
+**The phrase that's offered for practice has the most notes not on time,** and is the earliest in a
+tie. The choice is proved, but counting those notes in each phrase is only tested.
+
+Which notes make up each phrase, Hear, and starting and abandoning a run, are only tested.
 
 ### The rest
 
 These are proved:
 
-- Each of the 243 changes of note gets an ornament that fits the table above, which movements.stet
-  states. Which of the three flicks a grace note uses is only tested, as are the captions' names. No
-  piper has checked the table.
-- The fingers of every step would really sound its note. Once the hands reach high A in its strike
-  or doubling, only the thumb moves. Everywhere else, a flick lifts one more finger than the note
-  after it, and any other note has its closed fingering. The slow motion's steps are the entry's
-  notes, in order. Their drawings and words are only tested.
-- Whatever the arm does, a sounding bag keeps its least working pressure until it's empty, and then
-  it groans, for one to three seconds. Between breaths it always loses air, though a full bag lasts
-  over eight seconds, and during one it gains until it's full. How all that sounds, what the arm does
-  to the pressure, the clock that drives it, and the silence in a hidden tab, are only tested.
-- Each piece of advice is given in just the state of the bag that it's about, air comes before
-  tuning, and you're never told to top up or squeeze while a helper has that job. Its words, and
-  whether the page knows which helpers are on, that you're listening or being counted in, or that
-  your last note was silent, are only tested.
+- Each of the 243 changes of note (nine notes to nine, with three accents) gets an ornament that
+  fits the table above. Which of the three flicks a grace note uses is only tested, as are the names
+  in the captions. No piper has checked the table.
+- The slow motion's steps are the transcript's notes, in order, and the fingers of each would really
+  sound its note. Once the hands reach high A in its strike or doubling, only the thumb moves.
+  Everywhere else, a flick lifts one more finger than the note after it, and any other note has its
+  usual fingering.
+- Whatever the arm does, a sounding pipe has enough pressure to play until its bag is empty. Then it
+  groans for one to three seconds. The bag always loses air between breaths, though a full one lasts
+  over eight seconds, and gains air during a breath unless it's full. How much a breath adds, what
+  the arm does to the pressure, and the silence in a hidden tab, are only tested.
+- Each piece of advice is given in just the state of the bag that it's about, and air comes before
+  tuning. You're never told to top up or squeeze while a helper has that job.
 - A lesson moves on for the right note and no other, and counts every other note as a slip until
-  the tune ends. That it hears the notes that sound, including those in the groan, and no others, is
-  only tested.
+  the tune ends. That it counts keys in the groan, and ignores them in silence, is only tested.
 
-The gauges, the gestures, the layouts, the recitals, saving and the links are only tested. So is the
-agreement between what's shown and what's sent to the synthesizer, over generated sessions.
-test/sharing.py checks that Share gives a link to the notes and accents that were pressed, whether
-the clipboard works, refuses, throws or is missing.
+The gauges, the gestures, the layouts, the recitals, saving and the links are only tested. On phones
+the tests miss some taps that do nothing, which REVIEWS.md lists.
 
 ## The code
 
