@@ -88,3 +88,81 @@ All of this was seen on the built page in Chromium. Phones were its touch emulat
 - Eighteen odd or damaged links, Undo after nine seconds, full storage, a tab hidden in a run, Enter
   held on a key, double clicks on Play back and Back to yours, and a drag released off the piper.
 - What a run needs stayed in sight at 13 window sizes, from 320 × 454 to 1,366 × 640.
+
+## 2027-01-09, a second review, of a7edbc1
+
+The code is as it was above, and those bugs weren't tried again. This review looked at a poor
+connection, sound that comes back after a pause, the keyboard's focus, slow machines and long
+sessions. All of it was seen on the built page in Chromium, with phones emulated.
+
+### Bugs, worst first
+
+**6. If the connection is down at the first breath, the page stays silent, and blames the browser.**
+
+- Input: open the page, and let it finish loading. Have the server drop every request, as in a
+  tunnel, and press Space. Bring the server back, press Esc, wait for silence, and press Space again.
+- Right answer: the pipe sounds, at least once the connection is back. The page had loaded, the
+  browser has Web Audio, and the address is one that README.md allows.
+- Seen: "This browser won't make the sound here. It needs Web Audio, and an https address." The one
+  request that failed, for `assets/audio-0-….js`, is never made again. Later breaths and Listen are
+  silent, while the piper says "Steady! Now play." and "Listen!". A reload mends it, but the notice
+  says that the browser is at fault, so nothing prompts one.
+
+**7. On a slow connection, the first tune or run starts before there's any sound.**
+
+- Input: have the server take 4 s to answer for that same file. Open
+  `#tune=A50_B50_c50_d50_e50_f50_g50_a50`, and press Hear it. Or have it take 2 s, and on a new page
+  learn Twinkle, Twinkle, choose phrase 1, and press Play in time.
+- Right answer: eight notes, half a second apart. In the run, README.md has the drum count four
+  beats once the pipe has struck in, which makes 12 taps in all.
+- Seen: four seconds of silence, and then the first seven notes within half a second. With a delay
+  of 2 s, it's the first three. The run has only 8 taps, since the whole count is left out, and it's
+  scored as usual. There's no notice in either case. This is how a friend first hears a link.
+
+**8. After the browser has paused the sound, the next breath blurts out the notes from the pause.**
+
+- Input: strike in, and suspend the page's AudioContext, as a phone call does. Press Esc, and wait
+  for "Take a breath". Hold Shift, and press 2, 3, 4 and 5, five times over. Then press Space.
+- Right answer: the pipe strikes in on D and holds it, as it does with no pause. README.md says that
+  a key that's pressed while the pipe is silent makes no sound, and all 20 are written faintly.
+- Seen: the pipe races through them and their ornaments for about a second and a half, by itself.
+  Likewise, listen to all of Twinkle, Twinkle during the pause, and let the bag empty. The next
+  breath rattles through the tune in under two seconds.
+
+**9. On a phone, Earlier note scrolls the fingers out of sight.** This one is small.
+
+- Input: at 844 × 390, play LA B C D E F HG, and let the slow motion reach high G. Scroll until its
+  heading is at the top and both hands show. Tap Earlier note three times, without moving your finger.
+- Right answer: it goes back to F, E and D, and the hands stay in sight, since showing them is what
+  the button is for.
+- Seen: the first tap scrolls the page by 144 pixels, to show the staff. That puts nearly all of the
+  bottom hand, and the steps, below the screen. The other taps land on the staff, so it ends on E.
+  Scrolling back and tapping does it again. The page jumps as far at 667 × 375, and upright too,
+  where the hands do stay in sight.
+
+### For the owner to decide
+
+- **Should ← and → still move the arm after Volume has been clicked?** They go on moving Volume until
+  you click elsewhere, though the melody keys and Space play as usual. From 50%, ten presses of ← to
+  ease the arm silenced the pipe, and the arm never moved. It's deliberate, but README.md doesn't say so.
+- **Should a stray letter restart a lesson?** Choose a phrase, and play it on the home row. Part still
+  has the focus, so a slip onto P, next to L, goes to the next phrase, and W, next to A and S, goes
+  to the whole tune. Either loses your place and your score so far.
+- **Should the piper keep time on a slow machine?** With the processor slowed four times, a link of
+  200 notes of 160 ms took 37.0 s from first to last, and not 31.8. Ode to Joy was 4% slow, and 7%
+  with it slowed six times. At full speed both were within 1%. README.md promises only a run's clock.
+
+### Tried, and found right
+
+- Two random sessions of four minutes, with over 2,000 keys, clicks and waits between them, across
+  lessons, runs, recitals, Clear and Undo. There was no error, and the transcript always ended with
+  just what was pressed. In 21 spot checks, the note that sounded was the key that was held down.
+- A hundred quick clicks on the keys, double clicks included, and 46 quick taps. Each wrote one note.
+- The keys, after the focused button had been disabled or removed, and after a click in the margin.
+  The number pad, while Speed had the focus.
+- A second and a third link in the same tab, heard and learned. Share's rhythm across a reload, and
+  Undo after six Shares.
+- A transcript of your own with 20,000 notes. A key took under 20 ms, and opening it, Share, Clear,
+  Undo and Play back each took under 150 ms.
+- Storage that's refused outright, the sound after going Back to a page that was left sounding, and
+  turning a phone once, either way, during a run.
