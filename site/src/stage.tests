@@ -1,5 +1,5 @@
-import test_tabs { BoundingBox, BrowserTab, css, open_blank_tab, open_tab, wait }
-import ./helpers { FakeSpeaker, letters, struck_in }
+import test_tabs { css, open_tab, wait }
+import ./helpers { FakeSpeaker, is_on_screen, letters, open_phone, struck_in }
 import ./notes { Note }
 import ./speaker { Speaker }
 
@@ -109,19 +109,6 @@ test "whatever else happens during a drag, it moves the arm from where it is by 
   }
 
   expect tab.value("Arm") == "{before + 2}"
-}
-
-fn open_phone(width: Int, height: Int, address: Str = "/") -> BrowserTab {
-  tab = open_blank_tab()
-  tab.add_touch_screen()
-  tab.set_frame_rate(10)
-  tab.resize(width, height)
-  tab.visit(address)
-  tab
-}
-
-fn is_on_screen(box: BoundingBox, width: Int, height: Int) -> Bool {
-  0.0 <= box.x <= F64(width) - box.width and 0.0 <= box.y <= F64(height) - box.height
 }
 
 test "a phone that's held sideways can play without scrolling" {

@@ -1,0 +1,56 @@
+import test_tabs { BrowserTab, css, wait }
+import ./helpers { FakeSpeaker, number_in, open_phone }
+import ./speaker { Speaker }
+
+with test_tabs, Speaker = FakeSpeaker {}
+
+// `across` is 0 at the target's left edge, and 1 at its right.
+fn touch(tab: BrowserTab, target: Str, across: F64 = 0.5, finger: Int = 1) {
+  box = tab.bounding_box(target)
+  tab.finger_down(target, box.width * across, box.height / 2.0, finger: finger)
+}
+
+fn tap(tab: BrowserTab, target: Str, across: F64 = 0.5, finger: Int = 1) {
+  touch(tab, target, across: across, finger: finger)
+  tab.finger_up(finger: finger)
+}
+
+fn is_on(tab: BrowserTab, label: Str) -> Bool { tab.attribute(label, "aria-pressed") == "true" }
+
+fn air(tab: BrowserTab) -> F64 { number_in(tab, ".air", "aria-valuenow") }
+
+fn arm(tab: BrowserTab) -> Int { tab.value("Arm").to_int() else panic("the arm has a number") }
+
+test "on an upright phone, the bag's controls take a tap at their left, middle and right" {
+  set_time_limit(120s)
+  tab = open_phone(each(320, 360, 390, 430, 600, 640), 800)
+  for across in [0.5, 0.25, 0.85] {
+    for phase in ["silent", "sounding"] {
+      if phase == "sounding" { tap(tab, "Breathe", across: across) }
+      for helper in ["Auto breath", "Auto arm"] {
+        tap(tab, helper, across: across)
+        expect is_on(tab, helper)
+        tap(tab, helper, across: across)
+        expect not is_on(tab, helper)
+      }
+
+      tab.type("Arm", "0")
+      tap(tab, "Arm", across: across)
+      expect (F64(arm(tab)) - 100.0 * across).abs() < 10.0
+    }
+
+    wait(4s)
+    before = air(tab)
+    tap(tab, "Breathe", across: across)
+    wait(500ms)
+    expect air(tab) > before
+    tap(tab, "Stop", across: across)
+    expect helpers.reading(tab) == "Groaning"
+    wait(3s)
+  }
+
+  tab.type("Arm", "40")
+  tab.finger_down(css(".scene"), 40.0, 200.0)
+  tab.finger_move(css(".scene"), 110.0, 200.0)
+  expect arm(tab) > 60
+}
