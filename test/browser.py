@@ -129,6 +129,12 @@ class Tab:
         for kind in "mousePressed", "mouseReleased":
             self.call("Input.dispatchMouseEvent", type=kind, button="left", clickCount=1, **place)
 
+    def resize(self, width, height, is_phone):
+        size = {"width": width, "height": height, "deviceScaleFactor": 1}
+        self.call("Emulation.setDeviceMetricsOverride", mobile=is_phone, **size)
+        self.call("Emulation.setTouchEmulationEnabled", enabled=is_phone, maxTouchPoints=5)
+        self.wait_until("the new size", lambda: self.run("innerWidth") == width)
+
     def slide(self, label, value):
         self.run(f"""{{
           const slider = document.querySelector('input[aria-label="{label}"]')
