@@ -11,7 +11,9 @@
 
 .scene { position: relative; min-height: 20rem; cursor: ew-resize; touch-action: none; user-select: none }
 .scene.dragging { cursor: grabbing }
-.scene svg { position: absolute; inset: 0; width: 100%; height: 100%; overflow: visible }
+
+/* The picture can reach over the gauges, so it leaves every touch to what's under it. */
+.scene svg { position: absolute; inset: 0; width: 100%; height: 100%; overflow: visible; pointer-events: none }
 
 .advice {
   position: absolute;
