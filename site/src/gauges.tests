@@ -1,5 +1,5 @@
 import test_tabs { BrowserTab, css, wait }
-import ./helpers { FakeSpeaker, number_in, open_phone }
+import ./helpers { FakeSpeaker, advice, letters, number_in, open_phone }
 import ./speaker { Speaker }
 
 with test_tabs, Speaker = FakeSpeaker {}
@@ -53,4 +53,49 @@ test "on an upright phone, the bag's controls take a tap at their left, middle a
   tab.finger_down(css(".scene"), 40.0, 200.0)
   tab.finger_move(css(".scene"), 110.0, 200.0)
   expect arm(tab) > 60
+}
+
+test "while one finger stays on the piper, another can breathe, choose and stop" {
+  set_time_limit(120s)
+  size = each((844, 390), (390, 800))
+  tab = open_phone(size.0, size.1)
+  tap(tab, "Breathe")
+  wait(3s)
+  touch(tab, css(".scene"))
+  for _ in 0..6 {
+    tap(tab, "Breathe", finger: 2)
+    wait(1300ms)
+    expect air(tab) > 85.0 and advice(tab) != "The bag's running low. Breathe!"
+  }
+
+  for label in ["Heavy", "Auto breath", "Stop"] { tap(tab, label, finger: 2) }
+  expect is_on(tab, "Heavy") and is_on(tab, "Auto breath") and helpers.reading(tab) == "Groaning"
+  wait(3s)
+  expect helpers.reading(tab) == "Silent"
+}
+
+test "taps that overlap a key's each count once, and a swipe from Stop only scrolls" {
+  set_time_limit(120s)
+  tab = open_phone(844, 390)
+  tap(tab, "Breathe")
+  wait(4s)
+  before = air(tab)
+  touch(tab, "Breathe")
+  tap(tab, "Play D", finger: 2)
+  tab.finger_up()
+  wait(500ms)
+  expect air(tab) > before and letters(tab) == "D"
+
+  touch(tab, "Play Low A")
+  tap(tab, "Auto arm", finger: 2)
+  expect is_on(tab, "Auto arm")
+  tab.finger_up()
+  wait(1s)
+  expect is_on(tab, "Auto arm") and letters(tab) == "D LA"
+
+  top = tab.bounding_box("Stop").y
+  touch(tab, "Stop")
+  tab.finger_move("Stop", 50.0, -60.0)
+  tab.finger_up()
+  expect tab.bounding_box("Stop").y < top - 30.0 and helpers.reading(tab) == "In tune"
 }
