@@ -11,6 +11,7 @@ import ./sheet
 import ./slow_motion
 import ./speaker { Speaker, WebAudio }
 import ./stage
+import ./touches
 import ./transcript { Transcript }
 import ./tune_list
 import ./verdicts
@@ -54,6 +55,7 @@ fn handle_key(event: KeyEvent) {
 view Page() {
   <main
     class="dark"
+    on.mount={touches.listen()}
     on.keydown={handle_key(event)}
     on.keyup={if event.code == "Space" { event.prevent_default() }}
   >

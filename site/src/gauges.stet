@@ -51,7 +51,7 @@ pub view Gauges() {
       />
     </div>
     <AirGauge/>
-    <div class="buttons">
+    <div class="buttons any-finger">
       <button
         class="primary"
         class.wanted={wind.pipe.needs_breath(wind.helpers) or wind.pipe.phase == :silent}
@@ -68,7 +68,7 @@ pub view Gauges() {
         "Stop" <kbd class="keyboard-only">"Esc"</kbd>
       </button>
     </div>
-    <div class="buttons helpers">
+    <div class="buttons helpers any-finger">
       <button
         class="small"
         aria-pressed={wind.helpers.breath}

@@ -74,7 +74,7 @@ view Chart(note: Note) {
 pub view Accents() {
   <div class="accents">
     <span id="accent-label">"Accent"</span>
-    <div class="segmented" role="group" aria-labelledby="accent-label">
+    <div class="segmented any-finger" role="group" aria-labelledby="accent-label">
       for accent in Accent.all {
         <button aria-pressed={accent == player.accent} on.click={player.choose_accent(accent)}>
           {accent.label}
