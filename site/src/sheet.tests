@@ -1,6 +1,6 @@
 import test_tabs { BrowserTab, css, open_blank_tab, open_tab, wait }
-import ./helpers { entry, letters, play }
-import ./notes { Press }
+import ./helpers { entry, is_on_screen, letters, open_phone, play }
+import ./notes { Note, Press }
 
 // These have the real speaker, since a page that's being reloaded can't reach a test's fake.
 with test_tabs
@@ -12,6 +12,48 @@ test "a tune that's cleared by mistake can be brought back" {
   expect letters(tab) == ""
   tab.click("Undo")
   expect letters(tab) == "LA B C"
+}
+
+// A test's finger scrolls the page to get at something that's covered, as a player's wouldn't.
+fn tap_keys_from_the_top(tab: BrowserTab, notes: [Note]) {
+  tab.scroll_by(css(".keys"), 0.0, -1_000.0)
+  wait(1s)
+  keys = tab.bounding_box(css(".keys"))
+  for note in notes {
+    tab.tap("Play {note.label}")
+    expect tab.bounding_box(css(".keys")) == keys
+  }
+}
+
+test "on a sideways phone, the keys all play while Clear's or Share's notice is up" {
+  set_time_limit(120s)
+  (width, height) = each((667, 375), (568, 320), (844, 390))
+  tab = open_phone(width, height)
+  tap_keys_from_the_top(tab, [:low_a, :c, :d])
+  wait(1s)
+  tab.tap("Clear")
+  wait(1s)
+  expect is_on_screen(tab.bounding_box("Undo"), width, height)
+  tap_keys_from_the_top(tab, [:low_a, :c, :d, :e, :f, :high_g, :high_a])
+  expect letters(tab) == "LA C D E F HG HA"
+  wait(1s)
+  tab.tap("Undo")
+  expect letters(tab) == "LA C D LA C D E F HG HA"
+  wait(1s)
+  tab.tap("Share")
+  tap_keys_from_the_top(tab, Note.all)
+  expect tab.is_visible("Copied a link to your tune.")
+  expect letters(tab) == "LA C D LA C D E F HG HA LG LA B C D E F HG HA"
+}
+
+test "Undo lasts ten seconds" {
+  tab = open_tab("/")
+  play(tab, "2")
+  tab.click("Clear")
+  wait(9900ms)
+  expect tab.is_visible("Undo")
+  wait(200ms)
+  expect not tab.is_visible("Undo")
 }
 
 test "a tune outlasts a reload" {
