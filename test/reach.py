@@ -8,7 +8,8 @@ from listening import expect
 
 # These include both sides of each width and height at which the layout changes.
 PHONES = [(width, 800) for width in (320, 360, 390, 430, 520, 600, 640, 641, 768)] + [
-    (568, 320), (640, 360), (667, 375), (844, 390), (1020, 500), (1020, 501), (1021, 500),
+    (320, 568), (568, 320), (640, 360), (667, 375), (844, 390), (1020, 500),
+    (1020, 501), (1021, 500),
 ]
 DESKTOPS = [(500, 400), (1021, 700), (1280, 800), (1920, 1080)]
 
@@ -26,10 +27,43 @@ COVERED = CONTROLS + """.filter(control => {
   }
 }).map(control => control.ariaLabel ?? control.textContent)"""
 
+PLACES = CONTROLS + """.map(control => {
+  const box = control.getBoundingClientRect()
+  return [box.x, box.y, box.width, box.height].map(Math.round)
+})"""
+
+# The scroll positions at which a notice lies over a control, or one of the transcript's tools.
+CLASHES = """{
+  const boxes = list => [...list].map(it => it.getBoundingClientRect())
+  const overlap = (a, b) => a.left < b.right && b.left < a.right && a.top < b.bottom && b.top < a.bottom
+  const start = scrollY, clashes = []
+  for (let y = 0; y < document.documentElement.scrollHeight; y += 16) {
+    scrollTo(0, y)
+    const notices = boxes(document.querySelectorAll(".toast, .uncopied, [role=alert]"))
+    const controls = boxes([...%s, ...document.querySelectorAll(".tools button")])
+    if (notices.some(notice => controls.some(control => overlap(notice, control)))) clashes.push(y)
+  }
+  scrollTo(0, start)
+  clashes
+}""" % CONTROLS
+
+BUTTON = """[...document.querySelectorAll("button")].find(it => it.textContent == "%s")"""
+
+IS_IN_SIGHT = """{
+  const button = %s, box = button.getBoundingClientRect()
+  box.top > -1 && box.bottom < innerHeight + 1 && box.left >= 0 && box.right <= innerWidth
+    && document.elementFromPoint(box.x + box.width / 2, box.y + box.height / 2) == button
+}""" % BUTTON
+
+FINISH_MOVING = """
+document.getAnimations().filter(it => it.effect.target.closest(".toasts, .key")).forEach(it => it.finish())
+"""
+
 
 def each_window(tab):
     for size in PHONES + DESKTOPS:
         tab.resize(*size, is_phone=size in PHONES)
+        tab.run("scrollTo(0, 0)")
         yield size
 
 
@@ -53,4 +87,74 @@ def all_of_each_control_is_in_reach_at_every_size():
             expect_all_in_reach(tab, (size, "sounding"))
 
 
+def expect_harmless(tab, when, cause, words):
+    """`cause` has to bring up a notice with these words."""
+    tab.run(FINISH_MOVING)
+    before = tab.run(PLACES)
+    cause()
+    tab.wait_for_text(words)
+    tab.run(FINISH_MOVING)
+    expect((when, words, tab.run(PLACES)), (when, words, before))
+    expect((when, words, tab.run(CLASHES)), (when, words, []))
+
+
+def share(tab, answer):
+    tab.run(f"navigator.clipboard.writeText = () => Promise.{answer}(new DOMException()), 0")
+    tab.click("Share")
+
+
+def no_notice_of_the_transcript_covers_or_shifts_a_control():
+    with open_tab("/", 44_100) as tab:
+        for size in each_window(tab):
+            for edge in "start", "end":
+                when = (size, edge)
+                tab.press("Digit2")
+                tab.run(f"""{BUTTON % "Clear"}.scrollIntoView({{ block: "{edge}" }})""")
+                expect_harmless(tab, when, lambda: share(tab, "resolve"), "Copied a link")
+                expect_harmless(tab, when, lambda: share(tab, "reject"), "wouldn't copy")
+                expect_harmless(tab, when, lambda: tab.click("Clear"), "Cleared your")
+                assert tab.run(IS_IN_SIGHT % "Undo"), f"Undo is out of sight at {when}"
+                expect_all_in_reach(tab, when)
+                tab.run(f"""{BUTTON % "Close"}.click()""")
+                tab.run("""document.querySelectorAll(".toast-dismiss").forEach(it => it.click())""")
+
+
+def breathe_without_web_audio(tab):
+    tab.run("delete window.AudioContext")
+    tab.press("Space")
+
+
+def breathe_during_a_call(tab):
+    tab.press("Space")
+    tab.record(0.1)
+    tab.wait_for_text("Steady!")
+    tab.run("audio.resume = () => Promise.reject(new DOMException()), 0")
+    tab.press("Space")
+
+
+def play_with_full_storage(tab):
+    tab.run("Storage.prototype.setItem = () => { throw new DOMException() }, 0")
+    tab.press("Digit6")
+
+
+TROUBLES = [
+    (breathe_without_web_audio, "won't make the sound"),
+    (breathe_during_a_call, "has paused the sound"),
+    (play_with_full_storage, "couldn't be saved"),
+]
+
+
+def no_warning_covers_or_shifts_a_control():
+    for cause, words in TROUBLES:
+        with open_tab("/", 44_100) as tab:
+            places = {size: tab.run(PLACES) for size in each_window(tab)}
+            cause(tab)
+            tab.wait_for_text(words)
+            for size in each_window(tab):
+                expect((size, words, tab.run(PLACES)), (size, words, places[size]))
+                expect((size, words, tab.run(CLASHES)), (size, words, []))
+
+
 all_of_each_control_is_in_reach_at_every_size()
+no_notice_of_the_transcript_covers_or_shifts_a_control()
+no_warning_covers_or_shifts_a_control()
