@@ -19,6 +19,9 @@
 
 html, body { background: var(--night) }
 
+/* A notice that lengthens the page mustn't bring in a scrollbar, and shift the keys. */
+html { scrollbar-gutter: stable }
+
 main {
   display: grid;
   grid-template-columns: minmax(0, 1fr) 20rem;
@@ -48,7 +51,7 @@ main > :is(.masthead, .alert, .primer) { grid-column: 1 / -1 }
 .any-finger { touch-action: pan-x pan-y }
 
 .instrument, .lessons { display: grid; grid-template-columns: minmax(0, 1fr); gap: 12px }
-.instrument { grid-template-rows: 1fr }
+.instrument { align-content: start }
 
 .panel {
   display: grid;

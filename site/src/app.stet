@@ -1,5 +1,4 @@
 // Bagpipes Never Rest: a Highland bagpipe that adds its own ornaments.
-import widgets/toasts
 import ./guide
 import ./invitation
 import ./keys
@@ -64,15 +63,6 @@ view Page() {
       <p>"A pipe can't pause between notes, so it flicks a tiny one in between."</p>
       <volume.Volume/>
     </header>
-    if speaker.is_unavailable {
-      <p class="alert warning" role="alert">
-        "This browser won't make the sound here. It needs Web Audio, and an https address."
-      </p>
-    } else if speaker.is_paused {
-      <p class="alert warning" role="alert">
-        "The browser has paused the sound. Take a breath to try again."
-      </p>
-    }
     <invitation.Invitation/>
     <div class="instrument">
       <stage.Stage/>
@@ -87,7 +77,6 @@ view Page() {
       <tune_list.TuneList/>
     </div>
     <Primer/>
-    <toasts.ToastList/>
   </main>
 }
 

@@ -1,6 +1,7 @@
 // Keeps the player's transcript through a reload. Each tab has its own, as it has its own pipe.
 import json { Json }
 import storage
+import widgets/toasts
 import ./notes { Note }
 import ./transcript { Stroke, Transcript }
 
@@ -8,7 +9,19 @@ import ./transcript { Stroke, Transcript }
 data Kept { opening: Note = :e, strokes: List<Stroke> = [] }
 Kept is Json
 
-live kept = storage.slot("transcript", Kept {}, area: :session)
+live kept = storage.slot("transcript", Kept {}, area: :session, shows_notice: false)
+
+// The slot's own notice is fixed to the foot of the window, where it would cover the keys.
+task warn_while_unsaved {
+  run while @kept.has_failed
+
+  _ = await toasts.show_with_button(
+    "Your changes couldn't be saved on this device.",
+    "OK",
+    kind: :warning,
+    duration: 0s,
+  )
+}
 
 pub fn load() -> Transcript {
   Transcript.rewritten(@kept.value.opening, @kept.value.strokes)

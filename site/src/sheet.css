@@ -1,8 +1,51 @@
-.sheet { display: grid; gap: 6px; min-width: 0 }
+.sheet { display: grid; gap: 6px; min-width: 0; container-type: inline-size }
 
-header { display: flex; flex-wrap: wrap; align-items: center; gap: 4px 8px }
-.tools { display: flex; flex-wrap: wrap; gap: 6px }
-.tally { flex: 1 1 auto; color: var(--muted-foreground); font-size: 0.875rem }
+header { display: flex; flex-wrap: wrap; align-items: center; gap: 4px 6px }
+h2 { margin-right: 2px }
+.tools { display: flex; gap: 6px }
+
+.tally {
+  flex: 1;
+  align-self: stretch;
+  align-content: center;
+  color: var(--muted-foreground);
+  font-size: 0.875rem;
+  line-height: 1.15;
+  anchor-name: --tally;
+}
+
+/* However narrow the sheet is, the tally is on the same line as Share and Clear. */
+@container (width < 46rem) {
+  h2 { flex: auto }
+  .tally { flex-basis: calc(100% - 9rem); order: 1 }
+  .last { order: 1 }
+}
+
+/* Toasts that were fixed to the window would be over a key at some scroll position. These lie over
+   the tally instead, so the newest is in sight if its button is. Older ones hang over the staff. */
+@supports (anchor-name: --tally) {
+  .sheet :global(.toasts) {
+    --toasts-inset: anchor(--tally top) anchor(--tally right) auto auto;
+
+    position: absolute !important;
+    width: anchor-size(--tally width);
+  }
+
+  .sheet :global(.toast) {
+    gap: 6px;
+    margin: -1px 0 5px;
+    padding: 0 0 0 8px;
+    border-color: var(--gold);
+    font-size: 0.8rem;
+    line-height: 1.1;
+  }
+
+  .sheet :global(.toast button) { align-self: start }
+
+  @media (pointer: coarse) {
+    .sheet :global(.toast button) { min-height: 2.25rem }
+  }
+}
 
 .uncopied { display: flex; align-items: flex-end; gap: 6px }
 .uncopied label { flex: 1; min-width: 0 }

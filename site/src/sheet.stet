@@ -27,19 +27,26 @@ pub view Sheet() {
           if player.wants_ornaments { "Remove ornaments" } else { "Restore ornaments" }
         </button>
         if recital.latest is none {
+          <button class="small" disabled={@entries.is_empty()} on.click={play_back()}>
+            "Play back"
+          </button>
+        }
+      </div>
+      <div class="tools last">
+        if recital.latest is none {
           <OwnTools/>
         } else {
           <button class="small" on.click={leave_recital()}>"Back to yours"</button>
         }
       </div>
     </header>
+    <toasts.ToastList/>
     if @uncopied is some(link) { <Uncopied link={link}/> }
     <Paper/>
   </section>
 }
 
 view OwnTools() {
-  <button class="small" disabled={@entries.is_empty()} on.click={play_back()}>"Play back"</button>
   <button class="small" disabled={@entries.is_empty()} on.click={share()}>"Share"</button>
   <button class="small" disabled={@entries.is_empty()} on.click={player.clear()}>"Clear"</button>
 }
@@ -59,17 +66,24 @@ action share() {
   // Unlike Clipboard.write, this fails in the same way if the clipboard is missing or throws.
   await navigator.clipboard.write_text(link) catch _ {
     @uncopied = link
+    toasts.show("Copy the link below.")
     return
   }
 
   toasts.show("Copied a link to your tune.", kind: :success)
 }
 
+// Scrolling to the field would shift the keys, so a toast points to it.
+fn select_in_place(field: HTMLInputElement) {
+  field.focus(prevent_scroll: true)
+  field.select()
+}
+
 view Uncopied(link: Str) {
   <div class="uncopied">
     <label>
       "This browser wouldn't copy the link. Copy it by hand to keep your tune."
-      <input readonly autofocus value={link} on.mount={element.select()}/>
+      <input readonly value={link} on.mount={select_in_place(element)}/>
     </label>
     <button on.click={@uncopied = none}>"Close"</button>
   </div>

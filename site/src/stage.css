@@ -32,6 +32,18 @@
 
 .how { position: absolute; bottom: 6px; left: 12px; max-width: 7.5rem; color: var(--gold); font-size: 0.8rem; line-height: 1.25 }
 
+/* This lies over the picture, where it moves no control. A drag can still begin on it. */
+.warning {
+  position: absolute;
+  inset: auto 6px 6px;
+  padding: 6px 8px;
+  border-radius: 8px;
+  background: var(--gold);
+  color: var(--ink);
+  font-size: 0.85rem;
+  line-height: 1.2;
+}
+
 @media (max-width: 640px) {
   .stage { grid-template-columns: minmax(0, 1fr) 11.5rem }
   .stage > :global(.gauges) { margin: 6px 6px 6px 0; padding: 8px; font-size: 0.8rem }

@@ -8,6 +8,7 @@ import ./piper
 import ./player
 import ./practice
 import ./recital
+import ./speaker
 import ./wind
 
 // Dragging across this share of the picture takes the arm from slack to its hardest squeeze.
@@ -65,7 +66,20 @@ pub view Stage() {
       </svg>
       <p class="advice {@tip.name}" role="status">{@tip.words}</p>
       <p class="how">"Drag sideways to squeeze the bag"</p>
+      <SoundWarning/>
     </div>
     <gauges.Gauges/>
   </section>
+}
+
+view SoundWarning() {
+  if speaker.is_unavailable {
+    <p class="warning" role="alert">
+      "This browser won't make the sound here. It needs Web Audio, and an https address."
+    </p>
+  } else if speaker.is_paused {
+    <p class="warning" role="alert">
+      "The browser has paused the sound. Take a breath to try again."
+    </p>
+  }
 }
