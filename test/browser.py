@@ -114,6 +114,30 @@ class Tab:
         self.call("Page.navigate", url=url)
         self.wait_for_text("Take a breath")
 
+    def go(self, steps):
+        """Presses Forward, or Back for a negative number, and waits for the page to show."""
+        history = self.call("Page.getNavigationHistory")
+        entry = history["entries"][history["currentIndex"] + steps]
+        self.arrive(lambda: self.call("Page.navigateToHistoryEntry", entryId=entry["id"]))
+
+    def follow(self, url):
+        self.arrive(lambda: self.call("Page.navigate", url=url))
+
+    def reload(self):
+        self.arrive(lambda: self.call("Page.reload"))
+
+    def arrive(self, leave):
+        self.run("""window.is_left = true, addEventListener("pageshow", () => is_left = false)""")
+        leave()
+
+        def has_arrived():
+            try:
+                return self.run("""!window.is_left && document.readyState == "complete" """)
+            except AssertionError:  # There's no page to ask, between one and the next.
+                return False
+
+        self.wait_until("the next page", has_arrived)
+
     def press(self, code, shift=False):
         for kind in "keyDown", "keyUp":
             self.call("Input.dispatchKeyEvent", type=kind, code=code, modifiers=8 if shift else 0)
