@@ -111,6 +111,54 @@ test "a cleared tune stays cleared, and only the latest Clear can be undone" {
   expect letters(tab) == "" and tab.texts(css(".key.held .name")) == ["D"]
 }
 
+test "a visit that comes back takes up a newer transcript, and can't undo its own older Clear" {
+  tab = open_tab("/")
+  play(tab, "23")
+  tab.click("Clear")
+  play(tab, "4")
+  tab.hide()
+  stroke = `{"press":{"note":"high_g","accent":"firm"},"at_ms":0,"is_heard":true}`
+  tab.store(:session, "transcript", `{"opening":"c","strokes":[` + stroke + "]}", is_heard: false)
+
+  // The save that was waiting for a pause comes due first.
+  wait(3s)
+  tab.show()
+  expect letters(tab) == "HG" and not tab.is_visible("Undo")
+  tab.reload()
+  expect letters(tab) == "HG"
+}
+
+type Trouble = full | erased | garbled
+
+test "trouble with the storage takes no note from a page that's open" {
+  tab = open_tab("/")
+  play(tab, "2")
+  wait(3s)
+  play(tab, "3")
+  trouble = each(Trouble.all)
+  match trouble {
+    :full => tab.set_storage_full(true)
+    :erased => tab.store(:session, "transcript", none)
+    :garbled => tab.store(:session, "transcript", "?")
+  }
+
+  for _ in 0..2 {
+    tab.hide()
+    tab.show()
+    wait(3s)
+    expect letters(tab) == "LA B"
+  }
+
+  warning = "Your changes couldn't be saved on this device."
+  expect tab.is_visible(warning) == (trouble == :full)
+  tab.set_storage_full(false)
+  play(tab, "4")
+  wait(3s)
+  expect not tab.is_visible(warning)
+  tab.reload()
+  expect letters(tab) == "LA B C"
+}
+
 type Mishap = reload | hide | second_tab | clear_and_undo | clear_play_and_undo(Press)
 
 fn strike(tab: BrowserTab, press: Press) {
