@@ -1,4 +1,5 @@
 // The player's fingers: what they press, and the transcript of it.
+import runs
 import widgets/toasts
 import ./keeping
 import ./lesson { Lesson }
@@ -15,6 +16,7 @@ import ./wind
 pub var written = keeping.load()
 pub var accent = Accent.firm
 pub var lesson: Lesson? = none
+var is_clear_outdated = false
 
 // Whether the staff shows ornaments, and the piper plays them. The player's own keys always do.
 pub var wants_ornaments = true
@@ -31,14 +33,27 @@ task keep_in_a_pause {
   restart on @written.entries.size
 
   await sleep(2s)
-  keeping.save(@written)
+  keep()
 }
 
 task keep_when_leaving {
   loop {
     await Window.wait_for(["visibilitychange", "pagehide"])
-    keeping.save(@written)
+    keep()
   }
+}
+
+// Looking first keeps a visit from saving over a newer transcript than its own.
+fn keep() {
+  keeping.look_again()
+  keeping.save(@written)
+}
+
+// Carries on from what another visit has saved. It may have had a later Clear than this one's.
+pub fn resume() {
+  @is_clear_outdated = true
+  @written = keeping.load()
+  recital.hand_back()
 }
 
 pub fn choose_accent(chosen: Accent) { @accent = chosen }
@@ -105,7 +120,16 @@ pub action clear() {
   restart if running
 
   cleared = replace(edit @written, Transcript(@written.last_note()))
-  if await toasts.show_with_button("Cleared your transcript.", "Undo") {
+  @is_clear_outdated = false
+  is_undone = await runs.race(
+    () => await toasts.show_with_button("Cleared your transcript.", "Undo"),
+    () => {
+      await until @is_clear_outdated
+      false
+    },
+  )
+
+  if is_undone {
     @written = Transcript.rewritten(cleared.opening, cleared.strokes() + @written.strokes())
   }
 }
