@@ -5,6 +5,7 @@ import contextlib
 import http.server
 import json
 import os
+import queue
 import select
 import shutil
 import signal
@@ -47,13 +48,32 @@ recorded.splice(0).map(block => btoa(String.fromCharCode(...new Uint8Array(block
 """
 
 
+class Connection:
+    """A request gets through while it's "up", fails while it's "down", and waits for `release` if
+    it came while it was "stalled"."""
+
+    def __init__(self):
+        self.state, self.stalled = "up", []
+
+    def lets_through(self):
+        if self.state != "stalled":
+            return self.state == "up"
+        answer = queue.Queue()
+        self.stalled.append(answer)
+        return answer.get()
+
+    def release(self, is_answered):
+        while self.stalled:
+            self.stalled.pop(0).put(is_answered)
+
+
 class Site(http.server.SimpleHTTPRequestHandler):
     def __init__(self, *args):
         super().__init__(*args, directory=os.environ["SITE"])
 
     def do_GET(self):
         if self.path != "/recorder.js":
-            return super().do_GET()
+            return super().do_GET() if self.server.connection.lets_through() else None
         self.send_response(200)
         self.send_header("Content-Type", "text/javascript")
         self.end_headers()
@@ -187,6 +207,7 @@ class Tab:
 def open_tab(address, sample_rate):
     program = os.environ.get("CHROME_PATH") or shutil.which("chromium") or "google-chrome"
     server = http.server.ThreadingHTTPServer(("127.0.0.1", 0), Site)
+    server.connection = Connection()
     threading.Thread(target=server.serve_forever, daemon=True).start()
     profile = tempfile.mkdtemp()
     arguments = [
@@ -214,6 +235,7 @@ def open_tab(address, sample_rate):
     os.close(its_replies)
     try:
         tab = Tab(commands, replies, sample_rate)
+        tab.connection = server.connection
         tab.call("Page.addScriptToEvaluateOnNewDocument", source=MICROPHONE % sample_rate)
         tab.visit(f"http://127.0.0.1:{server.server_port}{address}")
         yield tab
@@ -222,6 +244,7 @@ def open_tab(address, sample_rate):
         os.waitpid(chromium, 0)
         os.close(commands)
         os.close(replies)
+        server.connection.release(is_answered=False)
         server.shutdown()
         server.server_close()
         shutil.rmtree(profile, ignore_errors=True)
