@@ -132,6 +132,11 @@ def breathe_during_a_call(tab):
     tab.press("Space")
 
 
+def breathe_with_no_connection(tab):
+    tab.connection.state = "down"
+    tab.press("Space")
+
+
 def play_with_full_storage(tab):
     tab.run("Storage.prototype.setItem = () => { throw new DOMException() }, 0")
     tab.press("Digit6")
@@ -140,6 +145,7 @@ def play_with_full_storage(tab):
 TROUBLES = [
     (breathe_without_web_audio, "won't make the sound"),
     (breathe_during_a_call, "has paused the sound"),
+    (breathe_with_no_connection, "didn't load"),
     (play_with_full_storage, "couldn't be saved"),
 ]
 
