@@ -77,6 +77,10 @@ view SoundWarning() {
     <p class="warning" role="alert">
       "This browser won't make the sound here. It needs Web Audio, and an https address."
     </p>
+  } else if speaker.is_not_loaded {
+    <p class="warning" role="alert">
+      "The sound didn't load. Check your connection, and take a breath to try again."
+    </p>
   } else if speaker.is_paused {
     <p class="warning" role="alert">
       "The browser has paused the sound. Take a breath to try again."
