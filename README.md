@@ -10,13 +10,6 @@ writes everything down, and shows you the fingers in slow motion. It synthesizes
 It's written in Stet, whose pages are experimental. It has only been tried in Chromium. The sound
 needs an https address or localhost.
 
-## An open question
-
-**Should a repeated note keep a grace note when the piper plays plain?** The owner asked that he
-leave the grace notes out, but SPEC.md says that two equal melody notes always have a different note
-between them. Without one, the LA LA that opens Twinkle would be one long note. So for now that rule
-wins, on repeats alone, and he plays a single grace note there.
-
 ## Playing
 
 | To | Use |
@@ -45,9 +38,20 @@ A few things are less obvious:
 - In a lesson, the tune chooses each right note's accent, unless you hold Shift.
 - The number pad's 1 to 9 play with Num Lock on or off, and never move the arm. Shift makes them
   heavy where the browser reports it, which on Windows it may not. The pad's other keys play nothing.
+- On a touch screen, the keys, the accents and the bag's controls each take a tap whatever your other
+  fingers are doing. A swipe from an accent or one of the bag's buttons presses nothing. The page's
+  other buttons need a finger by itself.
 - The latest **Clear** can be undone for ten seconds, which keeps any notes that you've played since.
+- No notice covers or shifts a key, an accent or a control of the bag. Those about the transcript lie
+  over its tally, on the same line as Share and Clear, and those about the sound lie over the piper.
+- A tab has one transcript, and each visit shows the latest, whether it's reached by Back, Forward, a
+  reload or a link. If another visit has changed it, this one leaves the piper's transcript for yours,
+  and stops offering Undo.
+- The sound is fetched at the first breath. If that fails, or takes five seconds, the page says so,
+  and a breath tries again. The pipe then comes in on the note that the fingers are on.
 - If the browser refuses the clipboard, or has none, **Share** shows the link in a field, to be copied
-  by hand. That holds the tune as it was then, until you close it or press **Share** again.
+  by hand. The page doesn't scroll to it. It holds the tune as it was then, until you close it or
+  press **Share** again.
 - On a phone that's held sideways, the piper, the gauges, the accents or the lesson's strip, and the
   keys share one screen, which **Learn** scrolls back to. That's for a landscape window of up to
   1,020 × 500, and it's tested down to 568 × 320.
@@ -61,7 +65,8 @@ A few things are less obvious:
 ornaments on.
 
 - He goes straight from one melody note to the next. Only a repeat keeps a grace note, the single
-  one that a light accent gives it. His first note is a repeat if the pipe is already on it.
+  one that a light accent gives it, which the bare staff hides. His first note is a repeat if the
+  pipe is already on it.
 - Plain or dressed, he plays the same melody notes, in the same order and at the same times.
 - Removing or restoring the ornaments takes effect from his next note, and he carries on in time.
 - His transcript records what he really played, so restoring the ornaments adds nothing to it. The
@@ -116,13 +121,29 @@ A few things are less obvious:
 ## Limits
 
 - **A tune doesn't outlast its tab,** though it outlasts a reload. **Share** it to keep it as a link.
+  If the browser won't store it, the page says so, and it doesn't outlast the visit.
+- **Only the latest Clear can be undone,** and not after a reload.
+- **Share and Play back cut a note to three seconds.**
+- **A link that's cut short may pass for a shorter tune.**
+- **Volume and Part keep their own keys while they have the focus.** ← and → then move Volume and not
+  the arm, and P or W chooses another part, which restarts the lesson.
+- **The piper drags on a slow machine,** by up to 16% with the processor slowed four times.
 - **The sound never skips a note to keep up,** so it can lag. Notes that come too fast queue and
   hurry, down to 12 ms each. After ten seconds of heavy keys, it's 0.7 s behind at 20 keys a second,
   and 3 s behind at 25. Notes that are still waiting when the groan ends are written in black, but
   never heard.
 - **A hidden tab stops at once,** with no groan, and so does a recital.
 - **A run's clock never waits.** If the browser pauses the sound, or the page stalls for over half a
-  second, the drum leaves out those taps and comes back on the beat.
+  second, the drum leaves out those taps and comes back on the beat. After a stall, one tap can sound
+  off the beat.
+- **A run goes on, with no notice, while the browser has paused the sound.**
+- **After the browser has paused the sound, the next breath races through the notes from the pause.**
+- **On a slow connection, the first tune or run starts before there's any sound.** The notes and taps
+  until then aren't heard, and the run is scored as usual. If the sound needs over five seconds to
+  load, each breath starts that again, so leave the bag to Auto breath until it comes.
+- **On a phone, Earlier note scrolls the page to the staff,** which can put the fingers out of sight.
+- **A browser without CSS anchor positioning shows toasts in the window's corner,** where they can
+  cover the keys.
 
 ## The ornaments
 
@@ -170,8 +191,24 @@ melody alike.
 
 **Removing the ornaments leaves exactly what was pressed.** It's proved that writing a press adds
 just that press to the melody, and changes nothing before it. The compiler checks that only a key, a
-recital, Undo and the opening of the page can write notes. That Undo and a reload bring back the
-right presses is only tested, and going Back in the browser can lose them.
+recital, Undo and loading the saved transcript can write notes. That Undo and loading bring back the
+right presses is only tested.
+
+### Taps, the tab and the connection
+
+These three are only tested, in Chromium, with phones emulated.
+
+**A tap on a key, an accent or a control of the bag works that control, once, and nothing else.**
+That's tried beside a second finger that rests, drags, taps or has scrolled. In 21 sizes of window,
+nothing takes a touch from those controls, and no notice shifts one, or covers it however the page is
+scrolled. The exception is Stet's own notice of a bug in the page, at the foot of the window.
+
+**While its tab is open, your transcript loses notes only by Clear.** That's tried over a random walk
+through the tab's history.
+
+**A failed connection never silences the pipe beyond your first breath after it's back,** and notes
+from the silence aren't played late. That's tried with requests that fail, and with ones that hang,
+after which the sound can take up to five seconds to follow the breath.
 
 ### The sound
 
@@ -216,8 +253,7 @@ needle was in the green, and adding up the verdicts for the score, are only test
 **Nothing that you play moves the beat, and the drum and the notes never drift apart.** This is
 proved of the times that are planned for a run. No key changes them, and each note and tap is
 planned to within half a millisecond, at any speed and however long the tune. That each tune has the
-right beat, and that the strip, the count and the drum keep to the plan, is only tested. After a
-stall, one tap can sound off the beat.
+right beat, and that the strip, the count and the drum keep to the plan, is only tested.
 
 **In a run, the pipe plays and writes just what you press,** with its ornaments, and never a note
 that you missed. This is only tested, apart from the compiler's check above on what can write notes.
@@ -249,8 +285,7 @@ These are proved:
 - A lesson moves on for the right note and no other, and counts every other note as a slip until
   the tune ends. That it counts keys in the groan, and ignores them in silence, is only tested.
 
-The gauges, the gestures, the layouts, the recitals, saving and the links are only tested. On phones
-the tests miss some taps that do nothing, which REVIEWS.md lists.
+The gauges, the gestures, the layouts, the recitals, saving and the links are only tested.
 
 ## The code
 
@@ -262,10 +297,11 @@ the built page are in test/.
 | The rules | notes, ornaments, movements, transcript, chanter, bag, fingering, steps, advice, lesson, speed, timetable, run |
 | Tunes, links and saving | notation, tunes, sharing, keeping |
 | The sound | synth, reed, drum, tuning, and speaker, which takes it to the browser |
-| The page's state | player, wind, recital, practice, study |
+| The page's state | player, wind, recital, practice, study, touches |
 | The views | app, and the rest |
 
-It uses Stet's look, icons and toasts. It leaves out widgets/shortcuts, which goes by the character
-that's typed. These keys have to go by their place on the keyboard, with or without Shift. Part
-and Speed are plain selects, since their options need none of the markup that widgets/menus allows.
-The verdicts leave out extra/data_table, since they're a line of notes, with nothing to sort.
+It uses Stet's look, icons and toasts, which sheet.css moves out of the keys' way. It leaves out
+widgets/shortcuts, which goes by the character that's typed. These keys have to go by their place on
+the keyboard, with or without Shift. Part and Speed are plain selects, since their options need none
+of the markup that widgets/menus allows. The verdicts leave out extra/data_table, since they're a
+line of notes, with nothing to sort.

@@ -20,7 +20,7 @@ import ./keeping
 
 with Speaker = WebAudio {}
 
-// Nothing writes a new note down but a key, or the piper in a recital. Undo and a reload write old
+// Nothing writes a new note down but a key, or the piper in a recital. Undo and loading write old
 // ones again.
 claim never uses Transcript.write except [player.press, recital.perform, player.clear, keeping.load]
 
