@@ -40,7 +40,7 @@ CLASHES = """{
   for (let y = 0; y < document.documentElement.scrollHeight; y += 16) {
     scrollTo(0, y)
     const notices = boxes(document.querySelectorAll(".toast, .uncopied, [role=alert]"))
-    const controls = boxes([...%s, ...document.querySelectorAll(".tools button")])
+    const controls = boxes([...%s, ...document.querySelectorAll(".sheet header button")])
     if (notices.some(notice => controls.some(control => overlap(notice, control)))) clashes.push(y)
   }
   scrollTo(0, start)

@@ -32,7 +32,7 @@ pub view Sheet() {
           </button>
         }
       </div>
-      <div class="tools last">
+      <div class="last-tools">
         if recital.latest is none {
           <OwnTools/>
         } else {
