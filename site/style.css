@@ -47,9 +47,6 @@ main > :is(.masthead, .alert, .primer) { grid-column: 1 / -1 }
 .volume { display: flex; align-items: center; align-self: center; gap: 8px }
 .volume input { width: 7rem; margin: 0 }
 
-/* With a second finger down, a touch on these is a tap, and not half of a pinch. */
-.any-finger { touch-action: pan-x pan-y }
-
 .instrument, .lessons { display: grid; grid-template-columns: minmax(0, 1fr); gap: 12px }
 .instrument { align-content: start }
 

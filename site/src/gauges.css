@@ -30,7 +30,7 @@ polyline { fill: none; stroke: var(--line); stroke-width: 2; stroke-linejoin: ro
 .air.low div { background: #ff9273 }
 
 .buttons { display: flex; gap: 6px }
-.buttons button { flex: 1 1 auto; min-width: 0; padding-inline: 8px }
+.buttons :global(button) { flex: 1 1 auto; min-width: 0; padding-inline: 8px }
 .buttons kbd { border-color: currentColor; background: none; color: inherit; opacity: 0.75 }
 .helpers [aria-pressed="true"] { background: var(--green); color: var(--night) }
 
@@ -50,7 +50,7 @@ polyline { fill: none; stroke: var(--line); stroke-width: 2; stroke-linejoin: ro
 }
 
 @media (max-width: 640px) {
-  .helpers button { padding-inline: 4px; font-size: 0.75rem }
+  .helpers :global(button) { padding-inline: 4px; font-size: 0.75rem }
 }
 
 @media (orientation: landscape) and (max-width: 1020px) and (max-height: 500px) {
@@ -60,9 +60,9 @@ polyline { fill: none; stroke: var(--line); stroke-width: 2; stroke-linejoin: ro
   .gauge { grid-template-columns: 1.6rem minmax(0, 1fr) }
   .gauge input { height: 1.5rem }
   .buttons { grid-area: 1 / 2; flex-direction: column }
-  .buttons button { height: auto; min-height: 0 }
+  .buttons :global(button) { height: auto; min-height: 0 }
   .helpers { grid-area: 3 / 1 / auto / -1; flex-direction: row }
-  .helpers button { height: 2rem }
+  .helpers :global(button) { height: 2rem }
 }
 
 @media (prefers-reduced-motion: reduce) {

@@ -1,6 +1,7 @@
 // The instruments that show the bag's pressure and air, and the controls beside them.
 import ./bag { Pressure }
 import ./player
+import ./touches
 import ./tuning
 import ./wind
 
@@ -51,38 +52,38 @@ pub view Gauges() {
       />
     </div>
     <AirGauge/>
-    <div class="buttons any-finger">
-      <button
+    <div class="buttons">
+      <touches.Button
         class="primary"
         class.wanted={wind.pipe.needs_breath(wind.helpers) or wind.pipe.phase == :silent}
         aria-label="Breathe"
-        on.click={player.breathe()}
+        on.press={player.breathe()}
       >
         "Breathe" <kbd class="keyboard-only">"Space"</kbd>
-      </button>
-      <button
+      </touches.Button>
+      <touches.Button
         aria-label="Stop"
         disabled={not wind.pipe.is_alive() and not wind.pipe.wants_breath}
-        on.click={player.stop()}
+        on.press={player.stop()}
       >
         "Stop" <kbd class="keyboard-only">"Esc"</kbd>
-      </button>
+      </touches.Button>
     </div>
-    <div class="buttons helpers any-finger">
-      <button
+    <div class="buttons helpers">
+      <touches.Button
         class="small"
         aria-pressed={wind.helpers.breath}
-        on.click={wind.choose_breath_help(not wind.helpers.breath)}
+        on.press={wind.choose_breath_help(not wind.helpers.breath)}
       >
         "Auto breath"
-      </button>
-      <button
+      </touches.Button>
+      <touches.Button
         class="small"
         aria-pressed={wind.helpers.arm}
-        on.click={wind.choose_arm_help(not wind.helpers.arm)}
+        on.press={wind.choose_arm_help(not wind.helpers.arm)}
       >
         "Auto arm"
-      </button>
+      </touches.Button>
     </div>
   </div>
 }

@@ -3,6 +3,7 @@ import ./chanter
 import ./fingering { Fingering, Hole }
 import ./notes { Accent, Note }
 import ./player
+import ./touches
 
 // These are physical keys, so they're in a row whatever the keyboard's layout.
 const home_row: List<Text> = [
@@ -36,6 +37,9 @@ view Key(note: Note) {
     class.wanted={note == player.wanted?.note}
     aria-label="Play {note.label}"
     on.pointerdown={if event.button == 0 { player.press(note, event.shift, event.time_stamp) }}
+    on.touchstart={
+      if touches.missed_pointer_down(event) is some(at) { player.press(note, false, at) }
+    }
     on.click={if event.click_count == 0 { player.press(note, event.shift, event.time_stamp) }}
     on.keydown={if event.code == "NumpadEnter" { event.prevent_default() }}
   >
@@ -74,11 +78,14 @@ view Chart(note: Note) {
 pub view Accents() {
   <div class="accents">
     <span id="accent-label">"Accent"</span>
-    <div class="segmented any-finger" role="group" aria-labelledby="accent-label">
+    <div class="segmented" role="group" aria-labelledby="accent-label">
       for accent in Accent.all {
-        <button aria-pressed={accent == player.accent} on.click={player.choose_accent(accent)}>
+        <touches.Button
+          aria-pressed={accent == player.accent}
+          on.press={player.choose_accent(accent)}
+        >
           {accent.label}
-        </button>
+        </touches.Button>
       }
     </div>
     <small class="muted keyboard-only">
