@@ -4,7 +4,7 @@ import sys
 
 sys.dont_write_bytecode = True
 from browser import open_tab
-from listening import expect
+from listening import expect, is_silent
 
 # These include both sides of each width and height at which the layout changes.
 PHONES = [(width, 800) for width in (320, 360, 390, 430, 520, 600, 640, 641, 768)] + [
@@ -77,6 +77,7 @@ def expect_all_in_reach(tab, when):
 def all_of_each_control_is_in_reach_at_every_size():
     with open_tab("/", 44_100) as tab:
         tab.click("Auto breath")
+        tab.click("Auto arm")
         for size in each_window(tab):
             expect_all_in_reach(tab, (size, "silent"))
 
@@ -126,8 +127,7 @@ def breathe_without_web_audio(tab):
 
 def breathe_during_a_call(tab):
     tab.press("Space")
-    tab.record(0.1)
-    tab.wait_for_text("Steady!")
+    tab.wait_until("the sound", lambda: not is_silent(tab))
     tab.run("audio.resume = () => Promise.reject(new DOMException()), 0")
     tab.press("Space")
 
