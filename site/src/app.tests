@@ -24,6 +24,12 @@ test "a held key is one note, and the browser's shortcuts aren't notes" {
   expect letters(tab) == "B"
 }
 
+test "a key with Alt or Meta neither plays nor moves the arm" {
+  tab = struck_in()
+  for key in ["alt+1", "meta+2", "alt+right"] { tab.press(key) }
+  expect letters(tab) == "" and tab.value("Arm") == "40"
+}
+
 test "the ornament follows the chosen accent, and Shift makes it heavy" {
   tab = struck_in()
   play(tab, "3")

@@ -1,5 +1,7 @@
 import test_tabs { BrowserTab, becomes_true, css, open_tab, wait }
-import ./helpers { FakeSpeaker, entry, letters, number_in, play, reading, struck_in }
+import ./helpers {
+  FakeSpeaker, advice, entry, letters, number_in, play, progress, reading, struck_in,
+}
 import ./notes { Press }
 import ./speaker { Speaker }
 
@@ -46,6 +48,19 @@ test "choosing a lesson stops the piper" {
   tab.click("Learn Ode to Joy")
   wait(1s)
   expect heard != "" and letters(tab) == heard and reading(tab) == "Groaning"
+}
+
+test "a lesson keeps its place through a recital, and the key that takes over counts in it" {
+  tab = struck_in()
+  expect advice(tab) == "Steady! Now play."
+  tab.click("Learn Ode to Joy")
+  play(tab, "44")
+  tab.click("Listen to Twinkle, Twinkle")
+  wait(2s)
+  expect letters(tab) == "LA LA E" and progress(tab) == "2 of 30"
+  play(tab, "5")
+  expect letters(tab) == "C C D" and entry(tab, 3) == "Grace note to D"
+  expect progress(tab) == "3 of 30"
 }
 
 test "notes with no air behind them don't count" {

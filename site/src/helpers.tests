@@ -114,3 +114,9 @@ pub fn Stopwatch.press(edit self, keys: [(Str, Int)]) {
 }
 
 pub fn score(tab: BrowserTab) -> Text { tab.texts(css(".score")).join("") }
+
+// The name of the key that the fingers are on.
+pub fn held_key(tab: BrowserTab) -> Text { tab.texts(css(".key.held .name")).join(", ") }
+
+// The heading of the transcript that's showing.
+pub fn heading(tab: BrowserTab) -> Text { tab.texts(css(".sheet h2")).join("") }

@@ -43,6 +43,12 @@ test "a damaged link says so, and the pipe still works" {
   expect letters(tab) == "B"
 }
 
+test "a link that's cut short is a shorter tune, unless its last note has lost all of its length" {
+  expect open_tab("/#tune=!A100_!c1").is_visible("Someone has sent you a tune of 2 notes.")
+  tab = open_tab("/#tune=!A100_!c")
+  expect tab.is_visible("This link's tune is damaged. Ask for it again, or play your own.")
+}
+
 test "a link that's too quick to play is slowed down, and the air lasts until its end" {
   tab = open_tab("/#tune={List.filled(50, "!A1").join("_")}")
   tab.set_frame_rate(12)

@@ -1,5 +1,7 @@
-import test_tabs { BrowserTab, css, open_tab, wait }
-import ./helpers { FakeSpeaker, entry, letters, note_count, play, progress, strip, struck_in }
+import test_tabs { BrowserTab, becomes_true, css, open_tab, wait }
+import ./helpers {
+  FakeSpeaker, entry, heading, letters, note_count, play, progress, strip, struck_in,
+}
 import ./speaker { Speaker }
 
 with test_tabs, Speaker = FakeSpeaker {}
@@ -89,6 +91,21 @@ test "Hear plays the part at its speed and restarts the lesson, and Listen keeps
   expect note_count(tab) == 42
   tab.click("Back to yours")
   expect letters(tab) == "D"
+}
+
+test "the piper finishes what he began, though the part and the speed are changed" {
+  tab = open_tab("/")
+  tab.set_frame_rate(10)
+  tab.click("Learn Twinkle, Twinkle")
+  tab.type("Part", "Phrase 1")
+  tab.click("Hear")
+  expect becomes_true(5s, () => note_count(tab) == 2)
+  tab.type("Part", "Phrase 2")
+  tab.type("Speed", "50%")
+  for _ in 0..5 { expect_note_after(tab, 480ms) }
+  wait(3s)
+  expect letters(tab) == "LA LA E E F F E" and heading(tab) == "Twinkle, Twinkle, phrase 1"
+  expect strip(tab) == "D D C C B B LA" and progress(tab) == "0 of 7"
 }
 
 test "a link's longest note can be heard at half speed" {

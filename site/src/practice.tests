@@ -286,6 +286,23 @@ test "after a whole tune, the weakest phrase is offered at the same speed" {
   expect taps() == [] and verdicts(tab) == "" and offers(tab) == []
 }
 
+test "the score outlasts the start of a recital, and practising a phrase doesn't stop the piper" {
+  tab = open_tab("/#tune={"A50_".repeat(8)}c50")
+  tab.set_frame_rate(10)
+  for label in ["Auto breath", "Auto arm", "Learn it", "Play in time"] { tab.click(label) }
+  wanted = "0 of 9 on time, 0 early, 0 late, 9 missed. 0 in tune, with 0 slips."
+  expect becomes_true(10s, () => score(tab) == wanted)
+  expect offers(tab) == ["Practise phrase 1"]
+  tab.click("Listen to Ode to Joy")
+  wait(1500ms)
+  expect letters(tab) == "C C" and score(tab) == wanted
+  expect verdicts(tab) == "missed, ".repeat(8) + "missed"
+  tab.click("Practise phrase 1")
+  expect score(tab) == "" and verdicts(tab) == "" and progress(tab) == "0 of 8"
+  wait(1s)
+  expect letters(tab) == "C C D E"
+}
+
 test "a long run draws its first verdicts, and the rest when they're asked for" {
   tab = practising("Learn it", address: "/#tune={"A1_".repeat(150)}B1")
   var watch = begin_run(tab)

@@ -1,5 +1,7 @@
 import test_tabs { BrowserTab, becomes_true, css, open_tab, wait }
-import ./helpers { FakeSpeaker, entry, letters, note_count, play, reading, struck_in }
+import ./helpers {
+  FakeSpeaker, advice, entry, heading, held_key, letters, note_count, play, reading, struck_in,
+}
 import ./notes { Press }
 import ./speaker { Speaker }
 
@@ -112,6 +114,50 @@ test "an arm that was taken from the helper in a recital isn't handed back to it
   tab.press("left")
   play(tab, "3")
   expect tab.attribute("Auto arm", "aria-pressed") == "false"
+}
+
+test "Share and Play back cut a long note to three seconds" {
+  tab = open_tab("/")
+  tab.set_frame_rate(10)
+  play(tab, "2")
+  wait(5s)
+  play(tab, "4")
+  tab.click("Share")
+  expect (tab.copied() else "").ends_with("#tune=.A300_.c150")
+  tab.click("Play back")
+  expect becomes_true(5s, () => letters(tab) == "LA")
+  wait(2999ms)
+  expect letters(tab) == "LA"
+  wait(1ms)
+  expect letters(tab) == "LA C"
+}
+
+test "Undo leaves the piper playing, and Back to yours stops him and shows what it brought back" {
+  tab = open_tab("/")
+  tab.set_frame_rate(10)
+  play(tab, "234")
+  tab.click("Clear")
+  tab.click("Listen to Ode to Joy")
+  expect becomes_true(5s, () => note_count(tab) == 2)
+  tab.click("Undo")
+  expect heading(tab) == "Ode to Joy" and letters(tab) == "C C"
+  wait(1s)
+  expect letters(tab) == "C C D E"
+  tab.click("Back to yours")
+  expect letters(tab) == "LA B C" and reading(tab) == "Groaning"
+}
+
+test "once the piper has finished, Back to yours leaves the player's own breath in the bag" {
+  tab = open_tab("/#tune=A50_c50")
+  tab.set_frame_rate(10)
+  tab.click("Hear it")
+  expect becomes_true(10s, () => letters(tab) == "LA C" and reading(tab) == "Silent")
+  tab.press("space")
+  wait(2500ms)
+  expect advice(tab) == "Steady! Now play."
+  tab.click("Back to yours")
+  wait(500ms)
+  expect reading(tab) == "In tune" and letters(tab) == "" and held_key(tab) == "E"
 }
 
 type Choice = nothing | arm_button | breath_button | arrow_key
