@@ -1,5 +1,5 @@
 import test_tabs { css, open_blank_tab, open_tab, wait }
-import ./helpers { FakeSpeaker, entry, letters, play, struck_in }
+import ./helpers { FakeSpeaker, arm, entry, held_key, letters, play, struck_in, tally }
 import ./speaker { Speaker }
 
 with test_tabs, Speaker = FakeSpeaker {}
@@ -11,7 +11,7 @@ test "the number keys, the home row and the keys on the screen all play" {
   tab.click("Play D")
   tab.press_in("Play Low G", "enter")
   expect letters(tab) == "LG LA B C D E F HG HA ".repeat(2) + "D LG"
-  expect tab.texts(css(".key.held .name")) == ["Low G"]
+  expect held_key(tab) == "Low G"
 }
 
 test "a held key is one note, and the browser's shortcuts aren't notes" {
@@ -27,7 +27,7 @@ test "a held key is one note, and the browser's shortcuts aren't notes" {
 test "a key with Alt or Meta neither plays nor moves the arm" {
   tab = struck_in()
   for key in ["alt+1", "meta+2", "alt+right"] { tab.press(key) }
-  expect letters(tab) == "" and tab.value("Arm") == "40"
+  expect letters(tab) == "" and arm(tab) == 40
 }
 
 test "the ornament follows the chosen accent, and Shift makes it heavy" {
@@ -40,7 +40,7 @@ test "the ornament follows the chosen accent, and Shift makes it heavy" {
   expect entry(tab, 2) == "C"
   expect entry(tab, 3) == "Strike to C"
   expect entry(tab, 4) == "Throw to D"
-  expect tab.texts(css(".tally")) == ["4 notes pressed, 5 grace notes added"]
+  expect tally(tab) == "4 notes pressed, 5 grace notes added"
 }
 
 test "notes are drawn on their own lines and spaces" {
@@ -79,7 +79,7 @@ test "removing the ornaments leaves what was pressed, and they can be put back" 
   expect tab.count(css(".graces")) == 4
   tab.click("Remove ornaments")
   expect tab.count(css(".graces")) == 0 and letters(tab) == "LA LA E E"
-  expect tab.texts(css(".tally")) == ["4 notes, exactly as pressed"]
+  expect tally(tab) == "4 notes, exactly as pressed"
   tab.click("Restore ornaments")
   expect tab.count(css(".graces")) == 4
 }

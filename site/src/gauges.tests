@@ -1,5 +1,5 @@
 import test_tabs { BrowserTab, css, wait }
-import ./helpers { FakeSpeaker, advice, letters, number_in, open_phone }
+import ./helpers { FakeSpeaker, advice, air, arm, helpers_on, letters, open_phone }
 import ./speaker { Speaker }
 
 with test_tabs, Speaker = FakeSpeaker {}
@@ -15,11 +15,7 @@ fn tap(tab: BrowserTab, target: Str, across: F64 = 0.5, finger: Int = 1) {
   tab.finger_up(finger: finger)
 }
 
-fn is_on(tab: BrowserTab, label: Str) -> Bool { tab.attribute(label, "aria-pressed") == "true" }
-
-fn air(tab: BrowserTab) -> F64 { number_in(tab, ".air", "aria-valuenow") }
-
-fn arm(tab: BrowserTab) -> Int { tab.value("Arm").to_int() else panic("the arm has a number") }
+fn accents_on(tab: BrowserTab) -> List<Text> { tab.texts(css(".accents [aria-pressed=true]")) }
 
 test "on an upright phone, the bag's controls take a tap at their left, middle and right" {
   set_time_limit(120s)
@@ -29,9 +25,9 @@ test "on an upright phone, the bag's controls take a tap at their left, middle a
       if phase == "sounding" { tap(tab, "Breathe", across: across) }
       for helper in ["Auto breath", "Auto arm"] {
         tap(tab, helper, across: across)
-        expect is_on(tab, helper)
+        expect helpers_on(tab) == [helper]
         tap(tab, helper, across: across)
-        expect not is_on(tab, helper)
+        expect helpers_on(tab) == []
       }
 
       tab.type("Arm", "0")
@@ -69,7 +65,9 @@ test "while one finger stays on the piper, another can breathe, choose and stop"
   }
 
   for label in ["Heavy", "Auto breath", "Stop"] { tap(tab, label, finger: 2) }
-  expect is_on(tab, "Heavy") and is_on(tab, "Auto breath") and helpers.reading(tab) == "Groaning"
+  expect accents_on(tab) == ["Heavy"]
+    and helpers_on(tab) == ["Auto breath"]
+    and helpers.reading(tab) == "Groaning"
   wait(3s)
   expect helpers.reading(tab) == "Silent"
 }
@@ -88,10 +86,10 @@ test "taps that overlap a key's each count once, and a swipe from Stop only scro
 
   touch(tab, "Play Low A")
   tap(tab, "Auto arm", finger: 2)
-  expect is_on(tab, "Auto arm")
+  expect helpers_on(tab) == ["Auto arm"]
   tab.finger_up()
   wait(1s)
-  expect is_on(tab, "Auto arm") and letters(tab) == "D LA"
+  expect helpers_on(tab) == ["Auto arm"] and letters(tab) == "D LA"
 
   top = tab.bounding_box("Stop").y
   touch(tab, "Stop")
@@ -109,14 +107,12 @@ data Worked {
   letters: Text,
 }
 
-const switches: List<Text> = ["Auto breath", "Auto arm", "Light", "Firm", "Heavy"]
-
 // Each breath tells the speaker the volume.
 fn worked(tab: BrowserTab) -> Worked {
   Worked {
     breaths: Speaker.cues.count(cue => cue is :volume(_)),
     is_stopped: tab.is_disabled("Stop"),
-    turned_on: switches.filter(label => is_on(tab, label)),
+    turned_on: helpers_on(tab) + accents_on(tab),
     is_squeezing_hard: arm(tab) > 75,
     letters: letters(tab),
   }

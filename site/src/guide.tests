@@ -1,25 +1,24 @@
 import test_tabs { BrowserTab, becomes_true, css, open_tab, wait }
 import ./helpers {
-  FakeSpeaker, advice, entry, letters, number_in, play, progress, reading, struck_in,
+  FakeSpeaker, advice, air, entry, letters, lit_key, play, presses_sent, progress, reading, score,
+  strip, strip_numbers, struck_in,
 }
 import ./notes { Press }
 import ./speaker { Speaker }
 
 with test_tabs, Speaker = FakeSpeaker {}
 
-fn upcoming(tab: BrowserTab) -> Text { tab.texts(css(".guide li b")).join("").first_bytes(7) }
-
-fn wanted_key(tab: BrowserTab) -> List<Text> { tab.texts(css(".key.wanted .name")) }
+fn upcoming(tab: BrowserTab) -> Text { strip_numbers(tab).first_bytes(7) }
 
 test "the guide waits for the right note, and a slip is still played and written" {
   tab = struck_in()
   tab.click("Learn Twinkle, Twinkle")
-  expect upcoming(tab) == "2266776" and wanted_key(tab) == ["Low A"]
+  expect upcoming(tab) == "2266776" and lit_key(tab) == "Low A"
   play(tab, "229")
-  expect upcoming(tab) == "6677655" and wanted_key(tab) == ["E"]
-  expect letters(tab) == "LA LA HA" and tab.has_text(css(".progress"), "2 of 42")
+  expect upcoming(tab) == "6677655" and lit_key(tab) == "E"
+  expect letters(tab) == "LA LA HA" and progress(tab) == "2 of 42"
   tab.click("Leave tune")
-  expect wanted_key(tab) == [] and tab.is_visible("Firm")
+  expect lit_key(tab) == "" and tab.is_visible("Firm")
 }
 
 test "the tune gives each note its accent" {
@@ -77,8 +76,7 @@ test "the score counts the slips, and the notes that were in tune" {
   tab.type("Arm", "100")
   wait(500ms)
   play(tab, "445665432234322" + "9")
-  expect tab.texts(css(".score"))
-    == ["You played “Ode to Joy”! 15 of 30 notes were in tune, with 2 slips."]
+  expect score(tab) == "You played “Ode to Joy”! 15 of 30 notes were in tune, with 2 slips."
   tab.click("Again")
   expect upcoming(tab) == "4456654"
 }
@@ -91,9 +89,8 @@ test "a key in the groan is sounded, written in black and counted, until the gro
   expect becomes_true(15s, () => reading(tab) == "Groaning")
   wait(1s)
   play(tab, "2")
-  expect reading(tab) == "Groaning" and number_in(tab, ".air", "aria-valuenow") == 0.0
-  expect Speaker.cues.filter(cue => cue is :play(_))
-    == [:play(Press { note: :low_a, accent: :firm })]
+  expect reading(tab) == "Groaning" and air(tab) == 0.0
+  expect presses_sent() == [Press { note: :low_a, accent: :firm }]
   expect entry(tab, 1) == "Grace note to Low A" and tab.count(css(".unheard")) == 0
   expect upcoming(tab) == "2667765"
 
@@ -117,13 +114,13 @@ test "a key counts while the pipe is still striking in" {
 test "the strip tells the low notes from the high ones" {
   tab = open_tab("/")
   tab.click("Learn Scotland the Brave")
-  expect tab.texts(css(".guide li small"))[..9].join(" ") == "E LA LA B C LA C E HA"
-  expect tab.texts(css(".guide li b"))[..9].join("") == "622342469"
+  expect strip(tab).starts_with("E LA LA B C LA C E HA ")
+  expect strip_numbers(tab).starts_with("622342469")
 }
 
 test "the shortest note in the strip has room for two letters" {
   tab = open_tab("/#tune=G1_A1_g1_a1")
   tab.click("Learn it")
-  expect tab.texts(css(".guide li small")) == ["LG", "LA", "HG", "HA"]
+  expect strip(tab) == "LG LA HG HA"
   expect not tab.overflows_horizontally(css(".guide li"))
 }

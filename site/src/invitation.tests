@@ -1,5 +1,7 @@
 import test_tabs { becomes_true, css, open_tab, wait }
-import ./helpers { FakeSpeaker, entry, letters, note_count, play, reading, struck_in }
+import ./helpers {
+  FakeSpeaker, entry, letters, note_count, play, reading, shared_link, strip_numbers, struck_in,
+}
 import ./speaker { Speaker }
 
 with test_tabs, Speaker = FakeSpeaker {}
@@ -23,9 +25,9 @@ test "a friend who opens the link can hear the tune, or learn it" {
   tab = struck_in()
   play(tab, "2")
   tab.press("shift+s")
-  tab.click("Share")
+  link = shared_link(tab)
   expect tab.is_visible("Copied a link to your tune.")
-  (_, fragment) = (tab.copied() else "").cut('#')
+  (_, fragment) = link.cut('#')
 
   friend = open_tab("/#{fragment else ""}", browser: "phone")
   expect friend.is_visible("Someone has sent you a tune of 2 notes.")
@@ -33,7 +35,7 @@ test "a friend who opens the link can hear the tune, or learn it" {
   wait(2s)
   expect letters(friend) == "LA LA" and entry(friend, 2) == "Birl to Low A"
   friend.click("Learn it")
-  expect friend.texts(css(".guide li b")) == ["2", "2"]
+  expect strip_numbers(friend) == "22"
 }
 
 test "a damaged link says so, and the pipe still works" {

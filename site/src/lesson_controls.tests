@@ -1,6 +1,7 @@
-import test_tabs { BrowserTab, becomes_true, css, open_tab, wait }
+import test_tabs { becomes_true, css, open_tab, wait }
 import ./helpers {
-  FakeSpeaker, entry, heading, letters, note_count, play, progress, strip, struck_in,
+  FakeSpeaker, entry, expect_notes_after, heading, letters, note_count, play, progress, score,
+  strip, struck_in,
 }
 import ./speaker { Speaker }
 
@@ -12,8 +13,8 @@ test "a lesson on one phrase waits for just its notes, and Again stays on it" {
   tab.type("Part", "Phrase 2")
   expect progress(tab) == "0 of 7" and strip(tab) == "LA D F D F E HA"
   play(tab, "25758769")
-  expect tab.texts(css(".score"))
-    == ["You played phrase 2 of “Amazing Grace”! 7 of 7 notes were in tune, with 1 slip."]
+  expect score(tab)
+    == "You played phrase 2 of “Amazing Grace”! 7 of 7 notes were in tune, with 1 slip."
   tab.click("Again")
   expect tab.value("Part") == "2" and strip(tab) == "LA D F D F E HA"
 }
@@ -61,15 +62,6 @@ test "choosing a speed restarts the lesson, and only Learn forgets it" {
   expect tab.value("Speed") == "full"
 }
 
-// Expects the piper's next note after just this long.
-fn expect_note_after(tab: BrowserTab, time: Duration) {
-  before = note_count(tab)
-  wait(time - 1ms)
-  expect note_count(tab) == before
-  wait(1ms)
-  expect note_count(tab) == before + 1
-}
-
 test "Hear plays the part at its speed and restarts the lesson, and Listen keeps its own speed" {
   set_time_limit(120s)
   tab = struck_in()
@@ -79,14 +71,12 @@ test "Hear plays the part at its speed and restarts the lesson, and Listen keeps
   tab.type("Speed", "50%")
   play(tab, "5")
   tab.click("Hear")
-  expect_note_after(tab, 800ms)
-  for _ in 0..6 { expect_note_after(tab, 960ms) }
+  expect_notes_after(tab, [800, 960, 960, 960, 960, 960, 960])
   expect letters(tab) == "D D C C B B LA" and entry(tab, 7) == "Taorluath to Low A"
   expect tab.is_visible("Twinkle, Twinkle, phrase 2, at 50%") and progress(tab) == "0 of 7"
 
   tab.click("Listen to Twinkle, Twinkle")
-  expect_note_after(tab, 800ms)
-  expect_note_after(tab, 480ms)
+  expect_notes_after(tab, [800, 480])
   wait(23s)
   expect note_count(tab) == 42
   tab.click("Back to yours")
@@ -102,7 +92,7 @@ test "the piper finishes what he began, though the part and the speed are change
   expect becomes_true(5s, () => note_count(tab) == 2)
   tab.type("Part", "Phrase 2")
   tab.type("Speed", "50%")
-  for _ in 0..5 { expect_note_after(tab, 480ms) }
+  expect_notes_after(tab, [480, 480, 480, 480, 480])
   wait(3s)
   expect letters(tab) == "LA LA E E F F E" and heading(tab) == "Twinkle, Twinkle, phrase 1"
   expect strip(tab) == "D D C C B B LA" and progress(tab) == "0 of 7"
@@ -114,6 +104,5 @@ test "a link's longest note can be heard at half speed" {
   tab.click("Learn it")
   tab.type("Speed", "50%")
   tab.click("Hear")
-  expect_note_after(tab, 800ms)
-  expect_note_after(tab, 20s)
+  expect_notes_after(tab, [800, 20_000])
 }

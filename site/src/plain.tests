@@ -1,20 +1,14 @@
 // The piper, while the ornaments are removed.
-import test_tabs { BrowserTab, becomes_true, css, open_tab, wait }
+import test_tabs { becomes_true, css, wait }
 import ./chanter { Chanter }
-import ./helpers { FakeSpeaker, entry, letters, note_count, play, reading }
+import ./helpers {
+  FakeSpeaker, click_key, entry, expect_notes_after, held_steady, letters, play, read_out, reading,
+  shared_link, switch_ornaments, tally,
+}
 import ./notes { Press }
 import ./speaker { Speaker }
 
 with test_tabs, Speaker = FakeSpeaker {}
-
-// A new page, with both helpers on and the pipe sounding its opening E.
-fn sounding(address: Str = "/") -> BrowserTab {
-  tab = open_tab(address)
-  tab.set_frame_rate(10)
-  for label in ["Auto breath", "Auto arm", "Breathe"] { tab.click(label) }
-  wait(1s)
-  tab
-}
 
 // Every note that a chanter sounds for the page's cues, from the opening E.
 fn heard() -> Text {
@@ -34,29 +28,9 @@ fn heard() -> Text {
   }
 }
 
-fn notes_sent() -> Int { Speaker.cues.count(cue => cue is :play(_)) }
-
-// Expects the piper's next notes to reach the speaker after just these gaps.
-fn expect_notes_after(gaps_ms: [Int]) {
-  for gap_ms in gaps_ms {
-    before = notes_sent()
-    wait(Duration.from_ms(gap_ms - 1))
-    expect notes_sent() == before
-    wait(1ms)
-    expect notes_sent() == before + 1
-  }
-}
-
-fn tally(tab: BrowserTab) -> Text { tab.texts(css(".tally")).join("") }
-
-fn shared_link(tab: BrowserTab) -> Text {
-  tab.click("Share")
-  tab.copied() else panic("Share copied nothing")
-}
-
 test "Play back is plain and then dressed, and leaves the player's tune and link alone" {
   set_time_limit(120s)
-  tab = sounding()
+  tab = held_steady()
   tab.click("Heavy")
   for key in ["2", "4", "5", "6"] {
     tab.press(key)
@@ -69,7 +43,7 @@ test "Play back is plain and then dressed, and leaves the player's tune and link
   tab.click("Remove ornaments")
   expect shared_link(tab) == link
   tab.click("Play back")
-  expect_notes_after([800, 1_000, 1_000, 1_000])
+  expect_notes_after(tab, [800, 1_000, 1_000, 1_000])
   wait(5s)
   expect heard() == "E {dressed} LA C D E" and reading(tab) == "Silent"
 
@@ -83,21 +57,20 @@ test "Play back is plain and then dressed, and leaves the player's tune and link
   tab.click("Play back")
   wait(9s)
   expect heard() == "E {dressed} LA C D E {dressed}"
-  expect [1, 2, 3, 4].map(n => entry(tab, n))
-    == ["Birl to Low A", "Doubling to C", "Throw to D", "Doubling to E"]
+  expect read_out(tab) == ["Birl to Low A", "Doubling to C", "Throw to D", "Doubling to E"]
   expect tally(tab) == "4 notes played, 14 grace notes added"
 }
 
 test "a lesson's Hear is plain at the lesson's speed, and no key flickers" {
   set_time_limit(120s)
-  tab = sounding()
+  tab = held_steady()
   tab.click("Remove ornaments")
   tab.click("Learn Amazing Grace")
   tab.type("Part", "Phrase 1")
   tab.type("Speed", "50%")
   tab.click("Hear")
   for gap_ms in [800, 1_480, 2_960, 740, 740, 2_960, 1_480, 2_960, 1_480] {
-    expect_notes_after([gap_ms])
+    expect_notes_after(tab, [gap_ms])
     expect tab.count(css(".flick, .notes circle")) == 0
   }
 
@@ -108,14 +81,14 @@ test "a lesson's Hear is plain at the lesson's speed, and no key flickers" {
 }
 
 test "restoring or removing the ornaments takes effect from his next note" {
-  tab = sounding(address: "/#tune=!A100_!c100_!d100_!e100")
+  tab = held_steady(address: "/#tune=!A100_!c100_!d100_!e100")
   is_plain_first = each(true, false)
   if is_plain_first { tab.click("Remove ornaments") }
   tab.click("Hear it")
-  expect_notes_after([800, 1_000])
+  expect_notes_after(tab, [800, 1_000])
   wait(500ms)
   tab.click(if is_plain_first { "Restore ornaments" } else { "Remove ornaments" })
-  expect_notes_after([500, 1_000])
+  expect_notes_after(tab, [500, 1_000])
   wait(2s)
   if is_plain_first {
     expect heard() == "E LA C LG D C D HG E F E"
@@ -128,7 +101,7 @@ test "restoring or removing the ornaments takes effect from his next note" {
 }
 
 test "after a plain Listen, the player's own key still has its ornament" {
-  tab = sounding()
+  tab = held_steady()
   tab.click("Remove ornaments")
   tab.click("Listen to Amazing Grace")
   wait(2s)
@@ -147,7 +120,7 @@ test "after a plain Listen, the player's own key still has its ornament" {
 }
 
 test "the player's keys keep the tune's ornaments in a lesson and in a run" {
-  tab = sounding(address: "/#tune=!c100")
+  tab = held_steady(address: "/#tune=!c100")
   tab.click("Remove ornaments")
   tab.click("Learn it")
   if each(true, false) {
@@ -161,7 +134,7 @@ test "the player's keys keep the tune's ornaments in a lesson and in a run" {
 }
 
 test "a repeat keeps one grace note, even of the opening E, and his transcript has it" {
-  tab = sounding(address: "/#tune=!e50_!A50_!A50_.c50_.c50")
+  tab = held_steady(address: "/#tune=!e50_!A50_!A50_.c50_.c50")
   tab.click("Remove ornaments")
   tab.click("Hear it")
   wait(3s)
@@ -169,15 +142,14 @@ test "a repeat keeps one grace note, even of the opening E, and his transcript h
   expect tab.count(css(".graces")) == 0 and tab.count(css(".key:first-child .flick")) == 1
   tab.click("Restore ornaments")
   expect tally(tab) == "5 notes played, 3 grace notes added"
-  expect [1, 2, 3, 4, 5].map(n => entry(tab, n))
-    == ["Strike to E", "Low A", "Grace note to Low A", "C", "Strike to C"]
+  expect read_out(tab) == ["Strike to E", "Low A", "Grace note to Low A", "C", "Strike to C"]
 }
 
 test "a link that's too quick for its ornaments has the same rhythm without them" {
-  tab = sounding(address: "/#tune=!A1_!A1_.c1_d1_!e20_B1")
+  tab = held_steady(address: "/#tune=!A1_!A1_.c1_d1_!e20_B1")
   if each(true, false) { tab.click("Remove ornaments") }
   tab.click("Hear it")
-  expect_notes_after([800, 120, 80, 40, 20, 200])
+  expect_notes_after(tab, [800, 120, 80, 40, 20, 200])
 }
 
 // Each of the player's presses, and whether the piper is to play it plain.
@@ -187,23 +159,23 @@ test "however the button is used, he plays the same melody, and the player's tun
   turns: Turns,
 ) {
   set_time_limit(120s)
-  tab = sounding()
+  tab = held_steady()
   for (press, _) in turns {
-    tab.click(press.accent.label)
-    tab.click("Play {press.note.label}")
+    click_key(tab, press)
     wait(200ms)
   }
 
-  own_entries = List.filled_by(turns.size, i => entry(tab, i + 1))
+  own_entries = read_out(tab)
+  expect own_entries.size == turns.size
   link = shared_link(tab)
   melody = letters(tab)
   tab.click("Play back")
   var was_plain = false, graces = 0
   for i, (press, is_plain) in turns {
-    if is_plain != was_plain { tab.click(css(".tools button:first-child")) }
+    if is_plain != was_plain { switch_ornaments(tab) }
     was_plain = is_plain
     before = heard()
-    expect_notes_after([if i == 0 { 800 } else { 200 }])
+    expect_notes_after(tab, [if i == 0 { 800 } else { 200 }])
     added = heard()[before.size..].words().list().size
     expect heard().ends_with(" {press.note.letter}")
     if is_plain {
@@ -221,6 +193,6 @@ test "however the button is used, he plays the same melody, and the player's tun
   }
 
   tab.click("Back to yours")
-  expect List.filled_by(note_count(tab), i => entry(tab, i + 1)) == own_entries
+  expect read_out(tab) == own_entries
   expect shared_link(tab) == link
 }

@@ -1,9 +1,12 @@
 import test_tabs { css, open_tab, wait }
-import ./helpers { FakeSpeaker, letters, note_count }
+import ./helpers { FakeSpeaker, letters, note_count, switch_ornaments }
 import ./ornaments
 import ./synth { Cue }
 
 with test_tabs, Speaker = FakeSpeaker {}
+
+const listen_to_tune = "Listen to Twinkle, Twinkle"
+const stop_tune = "Stop Twinkle, Twinkle"
 
 type Deed = press(Note) | breathe | stop | listen | clear | toggle_ornaments
 
@@ -37,14 +40,14 @@ fn check_session(deeds: [Deed]) {
       :breathe => tab.press("space")
       :stop => tab.press("escape")
       :listen => {
-        tab.click(css("li:first-child .icon"))
+        tab.click(if tab.is_visible(stop_tune) { stop_tune } else { listen_to_tune })
         wait(1500ms)
       }
       :clear => if tab.is_visible("Clear") and tab.is_enabled("Clear") {
         tab.click("Clear")
         pressed.clear()
       }
-      :toggle_ornaments => tab.click(css(".tools button:first-child"))
+      :toggle_ornaments => switch_ornaments(tab)
     }
 
     count = note_count(tab)

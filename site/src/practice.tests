@@ -1,14 +1,44 @@
 import test_tabs { BrowserTab, becomes_true, css, open_tab, wait }
 import ./helpers {
-  FakeSpeaker, Stopwatch, advice, book_times, entry, letters, play, practising, progress, reading,
-  score, strip,
+  FakeSpeaker, advice, book_times, entry, held_steady, helpers_on, letters, lit_key, play,
+  presses_sent, progress, read_out, reading, score, strip,
 }
 import ./keys
 
 with test_tabs, Speaker = FakeSpeaker {}
 
+// Opens a lesson on a steady pipe, with a light accent as the player's own.
+fn practising(
+  button: Str,
+  part: Str = "Whole tune",
+  speed: Str = "100%",
+  address: Str = "/",
+) -> BrowserTab {
+  tab = held_steady(address: address, frame_rate: 50)
+  tab.click("Light")
+  tab.click(button)
+  tab.type("Part", part)
+  tab.type("Speed", speed)
+  tab
+}
+
+// The time in a run, from the first tap of its count.
+data Stopwatch { tab: BrowserTab, now_ms: Int }
+
+fn Stopwatch.wait_until(edit self, at_ms: Int) {
+  wait(Duration.from_ms(at_ms - @now_ms))
+  @now_ms = at_ms
+}
+
+fn Stopwatch.press(edit self, keys: [(Str, Int)]) {
+  for (key, at_ms) in keys {
+    @wait_until(at_ms)
+    @tab.press(key)
+  }
+}
+
 // The first tap comes half a second after the frame in which the speaker is told of it.
-pub fn begin_run(tab: BrowserTab, button: Str = "Play in time") -> Stopwatch {
+fn begin_run(tab: BrowserTab, button: Str = "Play in time") -> Stopwatch {
   tab.click(button)
   expect becomes_true(5s, () => not Speaker.taps.is_empty())
   Stopwatch { tab, now_ms: -500 }
@@ -21,9 +51,7 @@ fn verdicts(tab: BrowserTab) -> Text { tab.texts(css(".verdicts span")).join(", 
 fn offers(tab: BrowserTab) -> List<Text> { tab.texts(css(".controls .primary")) }
 
 fn sounded() -> Text {
-  Speaker.cues
-    .filter_map(cue => if cue is :play(press) { Text(press.note.letter) } else { none })
-    .join(" ")
+  presses_sent().map(press => Text(press.note.letter)).join(" ")
 }
 
 test "a run judges each key by its time, and plays and writes just what was pressed" {
@@ -75,7 +103,7 @@ test "Shift overrules a note's accent, a slip has the player's own, and a bent n
   tab.type("Arm", "100")
   watch.press([("4", 2_500)])
   watch.wait_until(3_000)
-  expect [1, 2, 3].map(n => entry(tab, n)) == ["Birl to Low A", "C", "Grace note to C"]
+  expect read_out(tab) == ["Birl to Low A", "C", "Grace note to C"]
   expect score(tab) == "2 of 2 on time, 0 early, 0 late, 0 missed. 1 in tune, with 1 slip."
 }
 
@@ -102,7 +130,7 @@ test "a run takes the pipe from the piper, with the player's own transcript and 
   var watch = begin_run(tab)
   watch.wait_until(1_000)
   expect letters(tab) == "C" and sounded() == "C C C" and progress(tab) == "0 of 30"
-  expect tab.texts(css(".helpers [aria-pressed=true]")) == ["Auto arm"]
+  expect helpers_on(tab) == ["Auto arm"]
   expect tab.count(css(".puffed")) == 0
 }
 
@@ -111,7 +139,7 @@ test "a run strikes the pipe in, and is abandoned as the bag empties" {
   tab = open_tab("/")
   tab.click("Learn Twinkle, Twinkle")
   var watch = begin_run(tab)
-  expect reading(tab).ends_with("flat") and tab.count(css(".helpers [aria-pressed=true]")) == 0
+  expect reading(tab).ends_with("flat") and helpers_on(tab) == []
   tab.set_frame_rate(12)
   watch.press([("2", 1_920), ("2", 2_400)])
   expect becomes_true(15s, () => reading(tab) == "Groaning")
@@ -252,7 +280,7 @@ test "the strip and the lit key show what's coming, whatever is pressed" {
     watch.wait_until(at_ms)
     play(tab, numbers)
     expect strip(tab) == notes and progress(tab) == "{passed} of 3"
-    expect tab.texts(css(".key.wanted .name")).join("") == lit
+    expect lit_key(tab) == lit
   }
 }
 

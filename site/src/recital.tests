@@ -1,6 +1,7 @@
 import test_tabs { BrowserTab, becomes_true, css, open_tab, wait }
 import ./helpers {
-  FakeSpeaker, advice, entry, heading, held_key, letters, note_count, play, reading, struck_in,
+  FakeSpeaker, advice, entry, heading, held_key, helpers_on, letters, note_count, play,
+  presses_sent, reading, shared_link, struck_in, tally,
 }
 import ./notes { Press }
 import ./speaker { Speaker }
@@ -20,20 +21,20 @@ test "the piper strikes in, plays the whole tune in tune, and stops" {
   expect reading(tab) == "In tune" and letters(tab) == "C C D E E D C B LA LA B C C B B"
   wait(10s)
   expect letters(tab) == "C C D E E D C B LA LA B C C B B " + "C C D E E D C B LA LA B C B LA LA"
-  expect Speaker.cues.count(cue => cue is :play(_)) == 30
+  expect presses_sent().size == 30
   expect reading(tab) == "Silent" and tab.is_visible("Listen to Ode to Joy")
-  expect tab.attribute("Auto breath", "aria-pressed") == "false"
+  expect helpers_on(tab) == []
 }
 
 test "the piper's notes were played, even once he has stopped, and the player's were pressed" {
   tab = listening_to("Twinkle, Twinkle")
   expect becomes_true(10s, () => note_count(tab) == 7)
-  expect tab.texts(css(".tally")) == ["7 notes played, 9 grace notes added"]
+  expect tally(tab) == "7 notes played, 9 grace notes added"
   tab.press("escape")
   tab.click("Remove ornaments")
-  expect tab.texts(css(".tally")) == ["7 notes, exactly as played"]
+  expect tally(tab) == "7 notes, exactly as played"
   play(tab, "3")
-  expect tab.texts(css(".tally")) == ["1 note, exactly as pressed"]
+  expect tally(tab) == "1 note, exactly as pressed"
 }
 
 test "a key takes the pipe over, and the player's transcript has none of the piper's notes" {
@@ -48,7 +49,7 @@ test "a key takes the pipe over, and the player's transcript has none of the pip
   expect cues[cues.size - 2..] == [:rest_on(:b), :play(Press { note: :b, accent: :light })]
   wait(1s)
   expect letters(tab) == "B B" and entry(tab, 2) == "Strike to B"
-  expect reading(tab) != "Groaning" and tab.attribute("Auto arm", "aria-pressed") == "false"
+  expect reading(tab) != "Groaning" and helpers_on(tab) == []
 }
 
 test "a recital that's stopped before its first note never begins" {
@@ -113,7 +114,7 @@ test "an arm that was taken from the helper in a recital isn't handed back to it
   tab.click("Listen to Ode to Joy")
   tab.press("left")
   play(tab, "3")
-  expect tab.attribute("Auto arm", "aria-pressed") == "false"
+  expect helpers_on(tab) == []
 }
 
 test "Share and Play back cut a long note to three seconds" {
@@ -122,8 +123,7 @@ test "Share and Play back cut a long note to three seconds" {
   play(tab, "2")
   wait(5s)
   play(tab, "4")
-  tab.click("Share")
-  expect (tab.copied() else "").ends_with("#tune=.A300_.c150")
+  expect shared_link(tab).ends_with("#tune=.A300_.c150")
   tab.click("Play back")
   expect becomes_true(5s, () => letters(tab) == "LA")
   wait(2999ms)
@@ -161,8 +161,6 @@ test "once the piper has finished, Back to yours leaves the player's own breath 
 }
 
 type Choice = nothing | arm_button | breath_button | arrow_key
-
-fn helpers_on(tab: BrowserTab) -> List<Text> { tab.texts(css(".helpers [aria-pressed=true]")) }
 
 // Gives the label of the helper that the choice is about.
 fn choose(tab: BrowserTab, choice: Choice) -> Text? {

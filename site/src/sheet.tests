@@ -1,5 +1,5 @@
 import test_tabs { BrowserTab, css, open_blank_tab, open_tab, wait }
-import ./helpers { entry, is_on_screen, letters, open_phone, play }
+import ./helpers { click_key, held_key, is_on_screen, letters, open_phone, play, read_out }
 import ./notes { Note, Press }
 
 // These have the real speaker, since a page that's being reloaded can't reach a test's fake.
@@ -108,7 +108,7 @@ test "a cleared tune stays cleared, and only the latest Clear can be undone" {
   expect letters(tab) == "C D" and not tab.is_visible("Undo")
   tab.click("Clear")
   tab.reload()
-  expect letters(tab) == "" and tab.texts(css(".key.held .name")) == ["D"]
+  expect letters(tab) == "" and held_key(tab) == "D"
 }
 
 test "a visit that comes back takes up a newer transcript, and can't undo its own older Clear" {
@@ -161,16 +161,6 @@ test "trouble with the storage takes no note from a page that's open" {
 
 type Mishap = reload | hide | second_tab | clear_and_undo | clear_play_and_undo(Press)
 
-fn strike(tab: BrowserTab, press: Press) {
-  tab.click(press.accent.label)
-  tab.click("Play {press.note.label}")
-}
-
-// Each entry's ornament, its note and whether it was heard.
-fn read_out(tab: BrowserTab) -> List<Text> {
-  List.filled_by(tab.count(css(".entry")), i => entry(tab, i + 1))
-}
-
 test "after any mishaps, the transcript is the same as one that had none" (
   turns: List<(Press, Mishap)>,
 ) {
@@ -178,7 +168,7 @@ test "after any mishaps, the transcript is the same as one that had none" (
   tab = open_tab("/")
   untroubled = open_tab("/", browser: "other")
   for (press, mishap) in turns[..min(turns.size, 3)] {
-    for it in [tab, untroubled] { strike(it, press) }
+    for it in [tab, untroubled] { click_key(it, press) }
     match mishap {
       :reload => tab.reload()
       :hide => {
@@ -196,7 +186,7 @@ test "after any mishaps, the transcript is the same as one that had none" (
       }
       :clear_play_and_undo(later) => {
         tab.click("Clear")
-        for it in [tab, untroubled] { strike(it, later) }
+        for it in [tab, untroubled] { click_key(it, later) }
         tab.click("Undo")
       }
     }

@@ -1,5 +1,5 @@
 import test_tabs { open_tab, role, wait }
-import ./helpers { FakeSpeaker, play, reading, struck_in }
+import ./helpers { FakeSpeaker, play, presses_sent, reading, struck_in }
 import ./notes { Press }
 
 fn last_pressure(cues: [Cue]) -> Int? {
@@ -10,10 +10,10 @@ test "each press reaches the synthesizer once" with test_tabs, Speaker = FakeSpe
   tab = struck_in()
   play(tab, "22")
   tab.press("shift+l")
-  expect Speaker.cues.filter(cue => cue is :play(_)) == [
-    :play(Press { note: :low_a, accent: :firm }),
-    :play(Press { note: :low_a, accent: :firm }),
-    :play(Press { note: :high_a, accent: :heavy }),
+  expect presses_sent() == [
+    Press { note: :low_a, accent: :firm },
+    Press { note: :low_a, accent: :firm },
+    Press { note: :high_a, accent: :heavy },
   ]
 }
 

@@ -1,5 +1,5 @@
 import test_tabs { css, open_tab, wait }
-import ./helpers { FakeSpeaker, is_on_screen, letters, open_phone, struck_in }
+import ./helpers { FakeSpeaker, arm, is_on_screen, letters, open_phone, score, struck_in }
 import ./notes { Note }
 import ./speaker { Speaker }
 
@@ -12,12 +12,12 @@ test "dragging moves the arm from where it was, and it stays when let go" {
   width = tab.bounding_box(css(scene)).width
   tab.point_at(css(scene), 100.0, 200.0)
   tab.pointer_down()
-  expect tab.value("Arm") == "40"
+  expect arm(tab) == 40
   tab.point_at(css(scene), 100.0 + width * 0.15, 200.0)
-  expect tab.value("Arm") == "65"
+  expect arm(tab) == 65
   tab.pointer_up()
   tab.point_at(css(scene), 20.0, 200.0)
-  expect tab.value("Arm") == "65"
+  expect arm(tab) == 65
 }
 
 test "a drag past the end turns back at once" {
@@ -26,9 +26,9 @@ test "a drag past the end turns back at once" {
   tab.point_at(css(scene), 20.0, 200.0)
   tab.pointer_down()
   tab.point_at(css(scene), width * 0.9, 200.0)
-  expect tab.value("Arm") == "100"
+  expect arm(tab) == 100
   tab.point_at(css(scene), width * 0.84, 200.0)
-  expect tab.value("Arm") == "90"
+  expect arm(tab) == 90
 }
 
 test "one finger can squeeze while another plays, and an interruption ends the drag" {
@@ -37,7 +37,7 @@ test "one finger can squeeze while another plays, and an interruption ends the d
   tab.finger_down("Play D", 20.0, 20.0, finger: 2)
   tab.finger_up(finger: 2)
   tab.finger_move(css(scene), 1.0, 200.0)
-  expect tab.value("Arm") == "0" and letters(tab) == "D"
+  expect arm(tab) == 0 and letters(tab) == "D"
   expect tab.count(css(".dragging")) == 1
   tab.cancel_touch()
   expect tab.count(css(".dragging")) == 0
@@ -68,7 +68,7 @@ test "a drag goes on from where the arrow keys have left the arm" {
   tab.pointer_down()
   for _ in 0..8 { tab.press("right") }
   tab.point_at(css(scene), 101.0, 200.0)
-  expect tab.value("Arm") == "80"
+  expect arm(tab) == 80
 }
 
 test "a second finger that brushes the piper doesn't end the first one's drag" {
@@ -77,7 +77,7 @@ test "a second finger that brushes the piper doesn't end the first one's drag" {
   tab.finger_down(css(scene), 100.0, 100.0, finger: 2)
   tab.finger_up(finger: 2)
   tab.finger_move(css(scene), 1.0, 200.0)
-  expect tab.value("Arm") == "0"
+  expect arm(tab) == 0
 }
 
 type Meddling = nothing | arrow_key | slider | helper | brush | resting_finger
@@ -101,14 +101,14 @@ test "whatever else happens during a drag, it moves the arm from where it is by 
 
   if meddling == :brush { tab.finger_up(finger: 2) }
   wait(300ms)
-  before = tab.value("Arm").to_int() else panic("the arm has a number")
+  before = arm(tab)
 
   // Each step is under half of one on the slider, so they only count if they're added up.
   for step in 1..=5 {
     tab.finger_move(css(scene), 100.0 + width * (0.12 + 0.0024 * F64(step)), 200.0)
   }
 
-  expect tab.value("Arm") == "{before + 2}"
+  expect arm(tab) == before + 2
 }
 
 test "a phone that's held sideways can play without scrolling" {
@@ -223,5 +223,5 @@ test "Again brings the keys back into sight on a short phone, and a tap is timed
   expect tab.bounding_boxes(css(".key, .needle")).all(box => is_on_screen(box, 320, 568))
   tab.tap("Play Low A")
   wait(1s)
-  expect tab.has_text(css(".score"), "1 of 1 on time")
+  expect score(tab).starts_with("1 of 1 on time")
 }

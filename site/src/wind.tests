@@ -1,10 +1,10 @@
-import test_tabs { BrowserTab, becomes_true, css, open_tab, wait }
-import ./helpers { FakeSpeaker, advice, entry, letters, number_in, play, reading, struck_in }
+import test_tabs { becomes_true, css, open_tab, wait }
+import ./helpers {
+  FakeSpeaker, advice, air, arm, entry, helpers_on, letters, number_in, play, reading, struck_in,
+}
 import ./speaker { Speaker }
 
 with test_tabs, Speaker = FakeSpeaker {}
-
-fn air(tab: BrowserTab) -> F64 { number_in(tab, ".air", "aria-valuenow") }
 
 test "a neglected bag runs low, groans and falls silent" {
   tab = struck_in()
@@ -51,7 +51,7 @@ test "the arm bends the pitch, and the tuner and the advice agree about which wa
 
   for _ in 0..10 { tab.press("right") }
   wait(500ms)
-  expect tab.value("Arm") == "50" and reading(tab) == "In tune"
+  expect arm(tab) == 50 and reading(tab) == "In tune"
 }
 
 test "Space is a breath even when a button has the focus" {
@@ -81,9 +81,9 @@ test "the helpers keep the pipe in tune, until the player stops it" {
 test "moving the arm takes it back from the helper" {
   tab = struck_in()
   tab.click("Auto arm")
-  expect tab.attribute("Auto arm", "aria-pressed") == "true"
+  expect helpers_on(tab) == ["Auto arm"]
   tab.press("left")
-  expect tab.attribute("Auto arm", "aria-pressed") == "false"
+  expect helpers_on(tab) == []
 }
 
 test "the trace starts at the needle, and trails off into the past" {
@@ -101,7 +101,7 @@ test "the trace starts at the needle, and trails off into the past" {
 test "the arrow keys leave the arm alone while they're setting the volume" {
   tab = open_tab("/")
   tab.press_in("Volume", "right")
-  expect tab.value("Arm") == "40" and tab.value("Volume") == "65"
+  expect arm(tab) == 40 and tab.value("Volume") == "65"
 }
 
 test "holding Space down is one breath" {
