@@ -1,5 +1,5 @@
 import test_tabs { BrowserTab, css, open_tab }
-import ./helpers { FakeSpeaker, play }
+import ./helpers { FakeSpeaker, entry, play, struck_in }
 import ./speaker { Speaker }
 
 with test_tabs, Speaker = FakeSpeaker {}
@@ -48,4 +48,28 @@ test "the key, the slow motion and the piper all show each note's whole fingerin
     expect in_slow_motion(tab) == fingers
     expect on_piper(tab)[1..] == fingers[1..]
   }
+}
+
+test "each key shows its fingering" {
+  tab = struck_in()
+  open_holes = List.filled_by(9, i => tab.count(css(".key:nth-child({i + 1}) .open")))
+  expect open_holes == [0, 1, 2, 2, 3, 2, 3, 4, 4]
+}
+
+test "an ornament flickers on the keys of its own notes, and drifts up from the chanter" {
+  tab = struck_in()
+  play(tab, "4")
+  tab.press("shift+s")
+
+  // A taorluath is low G, D, low G and E.
+  flicks = List.filled_by(9, i => tab.count(css(".key:nth-child({i + 1}) .flick")))
+  expect flicks == [2, 0, 0, 0, 1, 1, 0, 0, 0]
+  expect tab.count(css(".notes")) == 2 and tab.count(css(".notes circle")) == 5
+}
+
+test "Shift makes a click heavy too" {
+  tab = struck_in()
+  tab.key_down("shift")
+  tab.click("Play D")
+  expect entry(tab, 1) == "Throw to D"
 }

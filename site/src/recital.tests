@@ -117,6 +117,21 @@ test "an arm that was taken from the helper in a recital isn't handed back to it
   expect helpers_on(tab) == []
 }
 
+test "playing it back keeps the rhythm, and leaves the player's transcript alone" {
+  tab = struck_in()
+  expect tab.is_disabled("Play back") and tab.is_disabled("Share")
+  play(tab, "2")
+  wait(2s)
+  play(tab, "6")
+  tab.click("Play back")
+  wait(2500ms)
+  expect letters(tab) == "LA"
+  wait(500ms)
+  expect letters(tab) == "LA E"
+  tab.click("Back to yours")
+  expect letters(tab) == "LA E" and tab.is_visible("Your transcript")
+}
+
 test "Share and Play back cut a long note to three seconds" {
   tab = open_tab("/")
   tab.set_frame_rate(10)
@@ -130,6 +145,19 @@ test "Share and Play back cut a long note to three seconds" {
   expect letters(tab) == "LA"
   wait(1ms)
   expect letters(tab) == "LA C"
+}
+
+test "a link that's too quick to play is slowed down, and the air lasts until its end" {
+  tab = open_tab("/#tune={List.filled(50, "!A1").join("_")}")
+  tab.set_frame_rate(12)
+  tab.click("Hear it")
+  expect becomes_true(3s, () => letters(tab) != "")
+
+  // The first birl is six notes, and the others are four, at 20 ms a note.
+  wait(2s)
+  expect 24 <= note_count(tab) <= 27 and reading(tab) == "In tune"
+  wait(2200ms)
+  expect note_count(tab) == 50 and reading(tab) == "Groaning"
 }
 
 test "Undo leaves the piper playing, and Back to yours stops him and shows what it brought back" {
