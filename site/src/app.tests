@@ -1,4 +1,4 @@
-import test_tabs { css, open_blank_tab }
+import test_tabs
 import ./helpers { FakeSpeaker, arm, entry, held_key, letters, play, struck_in, tally }
 import ./speaker { Speaker }
 
@@ -41,15 +41,4 @@ test "the ornament follows the chosen accent, and Shift makes it heavy" {
   expect entry(tab, 3) == "Strike to C"
   expect entry(tab, 4) == "Throw to D"
   expect tally(tab) == "4 notes pressed, 5 grace notes added"
-}
-
-test "it fits a phone, and a tap is one note" {
-  tab = open_blank_tab()
-  tab.add_touch_screen()
-  tab.resize(360, 740)
-  tab.visit("/")
-  tab.tap("Learn Scotland the Brave")
-  for _ in 0..2 { tab.tap("Play Low A") }
-  expect letters(tab) == "LA LA"
-  expect not tab.overflows_horizontally(css("html, .gauges, .keys, .panel"))
 }

@@ -1,6 +1,6 @@
 // What several files of tests share: a fake speaker, ways to open and play the page, and a reader
 // for each thing that it shows.
-import test_tabs { BoundingBox, BrowserTab, css, open_blank_tab, open_tab, wait }
+import test_tabs { BrowserTab, css, open_blank_tab, open_tab, wait }
 import ./lesson { Lesson }
 import ./notation
 import ./notes { Press }
@@ -58,8 +58,15 @@ pub fn open_phone(width: Int, height: Int, address: Str = "/") -> BrowserTab {
   tab
 }
 
-pub fn is_on_screen(box: BoundingBox, width: Int, height: Int) -> Bool {
-  0.0 <= box.x <= F64(width) - box.width and 0.0 <= box.y <= F64(height) - box.height
+// `across` is 0 at the target's left edge, and 1 at its right.
+pub fn touch(tab: BrowserTab, target: Str, across: F64 = 0.5, finger: Int = 1) {
+  box = tab.bounding_box(target)
+  tab.finger_down(target, box.width * across, box.height / 2.0, finger: finger)
+}
+
+pub fn tap(tab: BrowserTab, target: Str, across: F64 = 0.5, finger: Int = 1) {
+  touch(tab, target, across: across, finger: finger)
+  tab.finger_up(finger: finger)
 }
 
 pub fn advice(tab: BrowserTab) -> Text { tab.texts(css(".advice")).join("") }

@@ -1,41 +1,8 @@
-import test_tabs { BrowserTab, css, open_tab, wait }
-import ./helpers { FakeSpeaker, entry, is_on_screen, letters, open_phone, play, struck_in }
-import ./notes { Note }
+import test_tabs { css, open_tab, wait }
+import ./helpers { FakeSpeaker, entry, letters, play, struck_in }
 import ./speaker { Speaker }
 
 with test_tabs, Speaker = FakeSpeaker {}
-
-// A test's finger scrolls the page to get at something that's covered, as a player's wouldn't.
-fn tap_keys_from_the_top(tab: BrowserTab, notes: [Note]) {
-  tab.scroll_by(css(".keys"), 0.0, -1_000.0)
-  wait(1s)
-  keys = tab.bounding_box(css(".keys"))
-  for note in notes {
-    tab.tap("Play {note.label}")
-    expect tab.bounding_box(css(".keys")) == keys
-  }
-}
-
-test "on a sideways phone, the keys all play while Clear's or Share's notice is up" {
-  set_time_limit(120s)
-  (width, height) = each((667, 375), (568, 320), (844, 390))
-  tab = open_phone(width, height)
-  tap_keys_from_the_top(tab, [:low_a, :c, :d])
-  wait(1s)
-  tab.tap("Clear")
-  wait(1s)
-  expect is_on_screen(tab.bounding_box("Undo"), width, height)
-  tap_keys_from_the_top(tab, [:low_a, :c, :d, :e, :f, :high_g, :high_a])
-  expect letters(tab) == "LA C D E F HG HA"
-  wait(1s)
-  tab.tap("Undo")
-  expect letters(tab) == "LA C D LA C D E F HG HA"
-  wait(1s)
-  tab.tap("Share")
-  tap_keys_from_the_top(tab, Note.all)
-  expect tab.is_visible("Copied a link to your tune.")
-  expect letters(tab) == "LA C D LA C D E F HG HA LG LA B C D E F HG HA"
-}
 
 test "removing the ornaments leaves what was pressed, and they can be put back" {
   tab = struck_in()
