@@ -83,15 +83,25 @@ class Site(http.server.SimpleHTTPRequestHandler):
         pass
 
 
-class Tab:
-    """Speaks the DevTools protocol over a pair of pipes."""
+def button(label):
+    """JavaScript that finds the first button with this label."""
+    buttons = """[...document.querySelectorAll("button")]"""
+    return f"{buttons}.find(it => it.textContent == {json.dumps(label)})"
 
-    def __init__(self, commands, replies, sample_rate):
-        self.commands, self.replies, self.sample_rate = commands, replies, sample_rate
+
+class Tab:
+    """Speaks the DevTools protocol over a pair of pipes. `connection` is its way to the site."""
+
+    def __init__(self, commands, replies, sample_rate, connection):
+        self.commands, self.replies = commands, replies
+        self.sample_rate, self.connection = sample_rate, connection
         self.unread, self.last_id, self.session = b"", 0, {}
         target = self.call("Target.createTarget", url="about:blank")
         self.session = self.call("Target.attachToTarget", flatten=True, **target)
         self.call("Page.enable")
+
+    def open_another(self):
+        return Tab(self.commands, self.replies, self.sample_rate, self.connection)
 
     def call(self, method, **params):
         self.last_id += 1
@@ -164,11 +174,7 @@ class Tab:
 
     def click(self, label):
         """Clicks with the mouse, since a script's click wouldn't allow sound to start."""
-        box = self.run(f"""{{
-          const button = [...document.querySelectorAll("button")]
-            .find(it => it.textContent == {json.dumps(label)})
-          button.getBoundingClientRect().toJSON()
-        }}""")
+        box = self.run(f"{button(label)}.getBoundingClientRect().toJSON()")
         place = {"x": box["x"] + box["width"] / 2, "y": box["y"] + box["height"] / 2}
         for kind in "mousePressed", "mouseReleased":
             self.call("Input.dispatchMouseEvent", type=kind, button="left", clickCount=1, **place)
@@ -234,8 +240,7 @@ def open_tab(address, sample_rate):
     os.close(its_commands)
     os.close(its_replies)
     try:
-        tab = Tab(commands, replies, sample_rate)
-        tab.connection = server.connection
+        tab = Tab(commands, replies, sample_rate, server.connection)
         tab.call("Page.addScriptToEvaluateOnNewDocument", source=MICROPHONE % sample_rate)
         tab.visit(f"http://127.0.0.1:{server.server_port}{address}")
         yield tab

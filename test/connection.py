@@ -4,7 +4,9 @@ import sys
 
 sys.dont_write_bytecode = True
 from browser import open_tab
-from listening import expect, expect_change, is_silent, notes_in, play, wait_for_note
+from checking import expect
+from listening import expect_change, is_silent, notes_in, play, wait_for_note
+from transcript import letters
 
 NOT_LOADED = "The sound didn't load. Check your connection, and take a breath to try again."
 NO_WEB_AUDIO = "This browser won't make the sound here. It needs Web Audio, and an https address."
@@ -37,7 +39,7 @@ def a_breath_brings_the_sound_once_the_connection_is_back():
         tab.click("Auto arm")
         wait_for_note(tab, "c")
         expect(warnings(tab), [])
-        expect(tab.texts(".melody text"), ["LA", "B", "C"])
+        expect(letters(tab), "LA B C")
 
 
 def stall(tab):

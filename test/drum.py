@@ -4,7 +4,8 @@ import sys
 
 sys.dont_write_bytecode = True
 from browser import open_tab
-from listening import expect, is_silent, strike_in_on_b
+from checking import expect
+from listening import is_silent, strike_in_on_b
 
 RATE = 48_000
 

@@ -5,20 +5,16 @@ import sys
 import time
 
 sys.dont_write_bytecode = True
-from browser import Tab, open_tab
-from listening import SCALE, expect, play
+from browser import open_tab
+from checking import expect
+from listening import SCALE, play
+from transcript import LETTERS, letters, wait_for_transcript
 
 ELSEWHERE = "licenses.txt"
-LETTERS = dict(zip(SCALE, "LG LA B C D E F HG HA".split()))
-
-
-def letters(tab):
-    tab.wait_for_text("Slow motion")
-    return " ".join(tab.texts(".melody text"))
 
 
 def play_all(tab, notes):
-    tab.wait_for_text("Slow motion")
+    wait_for_transcript(tab)
     for note in notes:
         play(tab, note)
 
@@ -40,7 +36,7 @@ def an_earlier_visit_shows_what_was_played_since():
         tab.reload()
         expect(letters(tab), "LA C D E F")
 
-        second = Tab(tab.commands, tab.replies, tab.sample_rate)
+        second = tab.open_another()
         second.visit(home)
         expect(letters(second), "")
 
@@ -78,7 +74,7 @@ def wherever_the_tab_goes_every_visit_shows_all_that_was_pressed_since_clear():
                 continue
 
             # A visit that was left on the piper's transcript may stay on it, if yours hasn't changed.
-            tab.wait_for_text("Slow motion")
+            wait_for_transcript(tab)
             if "Back to yours" in tab.texts("button"):
                 expect(tab.run("window.yours"), pressed)
                 tab.click("Back to yours")

@@ -2,6 +2,8 @@
 import itertools
 import math
 
+from checking import expect
+
 # The nine notes in ABC notation, with their pitches in hertz.
 SCALE = dict(zip("GABcdefga", [420, 480, 540, 600, 640, 720, 800, 840, 960]))
 
@@ -44,10 +46,6 @@ def notes_in(samples, sample_rate, window_ms=16, bends=(1,)):
         winners.append(note if level > 0.015 else "-")
     held = (note for note, run in itertools.groupby(winners) if len(list(run)) >= 3)
     return "".join(note for note, _ in itertools.groupby(held))
-
-
-def expect(actual, wanted):
-    assert actual == wanted, f"got {actual!r}, and not {wanted!r}"
 
 
 def latest(tab):

@@ -4,9 +4,9 @@ import sys
 
 sys.dont_write_bytecode = True
 from browser import open_tab
-from listening import expect
+from checking import expect
+from transcript import LETTERS, letters
 
-LETTERS = "LG LA B C D E F HG HA".split()
 SHIFT, CONTROL = 8, 2
 
 # What the pad's 0 to 9 mean with Num Lock off, and their virtual key codes.
@@ -38,10 +38,6 @@ def focus(tab, selector):
     tab.run(f"document.querySelector('{selector}').focus()")
 
 
-def letters(tab):
-    return tab.texts(".melody text")
-
-
 def sliders(tab):
     return [tab.run(f"document.querySelector('{it}').value") for it in (ARM, VOLUME)]
 
@@ -50,13 +46,13 @@ def the_pad_plays_with_num_lock_on_or_off():
     with open_tab("/", 44_100) as tab:
         for digit in 1, 2, 0, 8, 9:
             pad(tab, digit)
-        expect(letters(tab), ["LG", "LA", "HG", "HA"])
+        expect(letters(tab), "LG LA HG HA")
 
         pad(tab, 4, num_lock=False)
         expect(sliders(tab), ["40", "60"])
         pad(tab, 6, num_lock=False, repeats=5)
         expect(sliders(tab), ["40", "60"])
-        expect(letters(tab), ["LG", "LA", "HG", "HA", "C", "E"])
+        expect(letters(tab), "LG LA HG HA C E")
 
         pad(tab, 5, modifiers=SHIFT)
         expect(tab.run("""document.getElementById("entry-6").ariaLabel"""), "Throw to D, unheard")
@@ -67,15 +63,15 @@ def wherever_the_focus_is_a_held_key_writes_one_note_and_moves_no_slider():
         written = []
         for selector in "main", ARM, VOLUME, KEY:
             focus(tab, selector)
-            for digit, letter in enumerate(LETTERS, 1):
+            for digit, letter in enumerate(LETTERS.values(), 1):
                 pad(tab, digit, repeats=2)
                 pad(tab, digit, num_lock=False, repeats=2)
                 hold(tab, f"Digit{digit}", str(digit), 48 + digit, str(digit), repeats=2)
                 written += [letter] * 3
-                expect((letters(tab), sliders(tab)), (written, ["40", "60"]))
+                expect((letters(tab), sliders(tab)), (" ".join(written), ["40", "60"]))
 
         hold(tab, "Enter", "Enter", 13, "\r", repeats=2)
-        expect(letters(tab), written + ["D"])
+        expect(letters(tab), " ".join(written + ["D"]))
 
 
 def a_shortcut_on_the_pad_neither_plays_nor_moves_the_arm():
@@ -83,7 +79,7 @@ def a_shortcut_on_the_pad_neither_plays_nor_moves_the_arm():
         focus(tab, ARM)
         for digit in range(1, 10):
             pad(tab, digit, num_lock=False, modifiers=CONTROL)
-            expect((letters(tab), sliders(tab)), ([], ["40", "60"]))
+            expect((letters(tab), sliders(tab)), ("", ["40", "60"]))
 
 
 def its_other_keys_play_nothing_even_when_a_melody_key_has_the_focus():
@@ -97,7 +93,7 @@ def its_other_keys_play_nothing_even_when_a_melody_key_has_the_focus():
         ]:
             hold(tab, f"Numpad{name}", key, key_code, key)
         hold(tab, "NumpadEnter", "Enter", 13, "\r")
-        expect(letters(tab), [])
+        expect(letters(tab), "")
 
 
 the_pad_plays_with_num_lock_on_or_off()

@@ -3,8 +3,9 @@
 import sys
 
 sys.dont_write_bytecode = True
-from browser import open_tab
-from listening import expect, is_silent
+from browser import button, open_tab
+from checking import expect
+from listening import is_silent
 
 # These include both sides of each width and height at which the layout changes.
 PHONES = [(width, 800) for width in (320, 360, 390, 430, 520, 600, 640, 641, 768)] + [
@@ -47,13 +48,11 @@ CLASHES = """{
   clashes
 }""" % CONTROLS
 
-BUTTON = """[...document.querySelectorAll("button")].find(it => it.textContent == "%s")"""
-
-IS_IN_SIGHT = """{
+IS_UNDO_IN_SIGHT = """{
   const button = %s, box = button.getBoundingClientRect()
   box.top > -1 && box.bottom < innerHeight + 1 && box.left >= 0 && box.right <= innerWidth
     && document.elementFromPoint(box.x + box.width / 2, box.y + box.height / 2) == button
-}""" % BUTTON
+}""" % button("Undo")
 
 FINISH_MOVING = """
 document.getAnimations().filter(it => it.effect.target.closest(".toasts, .key")).forEach(it => it.finish())
@@ -110,13 +109,13 @@ def no_notice_of_the_transcript_covers_or_shifts_a_control():
             for edge in "start", "end":
                 when = (size, edge)
                 tab.press("Digit2")
-                tab.run(f"""{BUTTON % "Clear"}.scrollIntoView({{ block: "{edge}" }})""")
+                tab.run(f"""{button("Clear")}.scrollIntoView({{ block: "{edge}" }})""")
                 expect_harmless(tab, when, lambda: share(tab, "resolve"), "Copied a link")
                 expect_harmless(tab, when, lambda: share(tab, "reject"), "wouldn't copy")
                 expect_harmless(tab, when, lambda: tab.click("Clear"), "Cleared your")
-                assert tab.run(IS_IN_SIGHT % "Undo"), f"Undo is out of sight at {when}"
+                assert tab.run(IS_UNDO_IN_SIGHT), f"Undo is out of sight at {when}"
                 expect_all_in_reach(tab, when)
-                tab.run(f"""{BUTTON % "Close"}.click()""")
+                tab.run(f"""{button("Close")}.click()""")
                 tab.run("""document.querySelectorAll(".toast-dismiss").forEach(it => it.click())""")
 
 

@@ -6,7 +6,9 @@ import sys
 
 sys.dont_write_bytecode = True
 from browser import open_tab
-from listening import SCALE, expect, play
+from checking import expect
+from listening import SCALE, play
+from transcript import letters
 
 REFUSAL = """Promise.reject(new DOMException("Write permission denied", "NotAllowedError"))"""
 
@@ -57,14 +59,14 @@ def a_refused_link_is_shown_to_be_copied_by_hand():
         expect(tab.run(f"{FIELD}.labels[0].textContent.includes('by hand')"), True)
 
         play(tab, "d")
-        expect(tab.texts(".melody text"), ["LA", "B", "C", "D"])
+        expect(letters(tab), "LA B C D")
         expect(link_in_field(tab), link)
 
         tab.visit(link)
         tab.wait_for_text("Someone has sent you a tune of 3 notes.")
         tab.click("Hear it")
         tab.wait_for_text("Groaning")
-        expect(tab.texts(".melody text"), ["LA", "B", "C"])
+        expect(letters(tab), "LA B C")
 
 
 def whatever_the_clipboard_does_share_gives_a_link_to_what_was_pressed():
@@ -133,7 +135,7 @@ def the_field_cannot_be_edited_and_leaves_the_pipe_its_keys():
         tab.press("KeyD")
         tab.press("Escape")
         expect(tab.texts(".reading"), ["Groaning"])
-        expect(tab.texts(".melody text"), ["LA", "B"])
+        expect(letters(tab), "LA B")
         expect(wait_for_selected_link(tab), link)
 
 

@@ -7,9 +7,9 @@ import sys
 
 sys.dont_write_bytecode = True
 from browser import open_tab
+from checking import expect
 from listening import (
-    expect, expect_change, is_silent, latest, loudest_hertz, notes_in, play, strike_in_on_b,
-    wait_for_note,
+    expect_change, is_silent, latest, loudest_hertz, notes_in, play, strike_in_on_b, wait_for_note,
 )
 
 READING = """document.querySelector(".reading").textContent"""
