@@ -20,10 +20,10 @@ const notes_to_hurry = 7
 const briskest_ms = 20
 
 pub type SampleRate = Int where it > 0
-type Length = Int where grace_ms <= it <= melody_ms
+type ToneMs = Int where grace_ms <= it <= melody_ms
 
 // A note, and the time that it has to sound for when there's no hurry.
-data Tone { note: Note, ms: Length }
+data Tone { note: Note, ms: ToneMs }
 
 pub type Chanter {
   sample_rate: SampleRate,

@@ -2,13 +2,13 @@
 import icons { Icon }
 import ./keys
 import ./lesson { Lesson }
-import ./notation { Beat }
+import ./notation { TimedNote }
 import ./player
 import ./practice
 import ./timetable { Timetable }
 
 pub view Guide(lesson: Lesson) {
-  live total = lesson.beats.size
+  live total = lesson.notes.size
   live phrase_of = if lesson.part is :phrase(number) { "phrase {number} of " } else { "" }
 
   <div class="guide">
@@ -47,16 +47,16 @@ const gap = 3
 const longest_slide = 50
 
 // A longer note is wider, which gives the tune's rhythm.
-fn width_of(beat: Beat) -> Int { (22 + beat.ms / 20).clamp(30, 120) }
+fn width_of(timed: TimedNote) -> Int { (22 + timed.ms / 20).clamp(30, 120) }
 
 // How far the note at `position` has still to slide, so that it reaches the line when it's due.
 fn distance_to_line(times: Timetable, position: Int, now_ms: Int) -> F64 {
   due_ms = times.due_ms.get(position) else return 0.0
   sounding = if now_ms < due_ms { position - 1 } else { position }
   if sounding < 0 { return F64(longest_slide * (due_ms - now_ms)) / F64(due_ms) }
-  beat = times.beats[sounding]
-  slide = min(width_of(beat) + gap, longest_slide)
-  F64(slide * (due_ms - now_ms)) / F64(times.speed.stretch(beat.ms))
+  timed = times.notes[sounding]
+  slide = min(width_of(timed) + gap, longest_slide)
+  F64(slide * (due_ms - now_ms)) / F64(times.speed.stretch(timed.ms))
 }
 
 view Upcoming(lesson: Lesson) {
@@ -71,11 +71,11 @@ view Upcoming(lesson: Lesson) {
     class.timed={practice.is_under_way}
     style.--slide="{@slide.round_to(1)}px"
   >
-    for i in player.position..min(player.position + notes_shown, lesson.beats.size) {
-      beat = lesson.beats[i]
-      <li style.width="{width_of(beat)}px">
-        <b>"{keys.number_of(beat.press.note)}"</b>
-        <small>{beat.press.note.letter}</small>
+    for i in player.position..min(player.position + notes_shown, lesson.notes.size) {
+      timed = lesson.notes[i]
+      <li style.width="{width_of(timed)}px">
+        <b>"{keys.number_of(timed.press.note)}"</b>
+        <small>{timed.press.note.letter}</small>
       </li>
     }
   </ol>

@@ -165,6 +165,6 @@ pub fn book_times(title: Str, part: Part, speed: Speed) -> Timetable {
 
 // The words are a link's, with spaces between them.
 pub fn link_times(words: Str, speed: Speed) -> Timetable {
-  beats = notation.read(words, 10) else panic("{words} is misspelled")
-  Timetable(Lesson(tunes.homemade("A link", beats), :whole, speed))
+  notes = notation.read(words, 10) else panic("{words} is misspelled")
+  Timetable(Lesson(tunes.homemade("A link", notes), :whole, speed))
 }

@@ -11,10 +11,10 @@ pub view Invitation() {
     :damaged => <p class="alert warning">
       "This link's tune is damaged. Ask for it again, or play your own."
     </p>
-    :tune(beats) => {
-      tune = tunes.homemade("A friend's tune", beats)
+    :tune(notes) => {
+      tune = tunes.homemade("A friend's tune", notes)
       <div class="alert invitation">
-        <p>"Someone has sent you a tune of {beats.size.with_noun("note", "notes")}."</p>
+        <p>"Someone has sent you a tune of {notes.size.with_noun("note", "notes")}."</p>
         <button class="primary small" on.click={recital.start(tune)}>"Hear it"</button>
         <button class="small" on.click={tune_list.learn(tune)}>"Learn it"</button>
       </div>

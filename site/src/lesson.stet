@@ -1,6 +1,6 @@
 // A player's progress through part of a tune. It waits for each note, so there's no tempo to keep
 // up with.
-import ./notation { Beat }
+import ./notation { TimedNote }
 import ./notes { Note }
 import ./speed { Speed }
 import ./tunes { Part, Tune }
@@ -9,18 +9,18 @@ pub type Lesson {
   pub readonly tune: Tune,
   pub readonly part: Part,
   pub readonly speed: Speed,
-  pub readonly beats: List<Beat>,
+  pub readonly notes: List<TimedNote>,
   pub readonly played: Int = 0,
   pub readonly in_tune: Int = 0,
   pub readonly slips: Int = 0,
 }
-  claim 0 <= @in_tune <= @played <= @beats.size
+  claim 0 <= @in_tune <= @played <= @notes.size
 
 pub fn Lesson.new(tune: Tune, part: Part, speed: Speed) -> Lesson {
   claim result.tune == tune and result.played == 0 and result.slips == 0
-  claim result.part == part and result.beats == tune.beats(part) and result.speed == speed
+  claim result.part == part and result.notes == tune.notes(part) and result.speed == speed
 
-  Lesson { tune, part, speed, beats: tune.beats(part) }
+  Lesson { tune, part, speed, notes: tune.notes(part) }
 }
 
 // As in "Ode to Joy, phrase 2, at 75%". The whole tune at full speed has just its title.
@@ -32,11 +32,11 @@ pub fn Lesson.title(self) -> Text {
 }
 
 // This is none once the tune is over.
-pub fn Lesson.next(self) -> Beat? {
-  claim (result is none) == (@played == @beats.size)
-  claim if result is some(beat) { beat == @beats[@played] }
+pub fn Lesson.next(self) -> TimedNote? {
+  claim (result is none) == (@played == @notes.size)
+  claim if result is some(timed) { timed == @notes[@played] }
 
-  @beats.get(@played)
+  @notes.get(@played)
 }
 
 pub fn Lesson.hear(edit self, note: Note, is_steady: Bool) {

@@ -26,7 +26,7 @@ pub view LessonControls(lesson: Lesson) {
 
 fn hear(lesson: Lesson) {
   player.restart_lesson()
-  recital.start_at(lesson.speed, lesson.title(), lesson.beats)
+  recital.start_at(lesson.speed, lesson.title(), lesson.notes)
 }
 
 // The whole tune is option 0.

@@ -1,8 +1,8 @@
 test "a word has an accent, a note and a length" {
   expect read("G1 .c2  !a10", 100) == [
-    Beat { press: Press { note: :low_g, accent: :light }, ms: 100 },
-    Beat { press: Press { note: :c, accent: :firm }, ms: 200 },
-    Beat { press: Press { note: :high_a, accent: :heavy }, ms: 1000 },
+    TimedNote { press: Press { note: :low_g, accent: :light }, ms: 100 },
+    TimedNote { press: Press { note: :c, accent: :firm }, ms: 200 },
+    TimedNote { press: Press { note: :high_a, accent: :heavy }, ms: 1000 },
   ]
 }
 

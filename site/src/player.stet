@@ -26,7 +26,7 @@ pub live shown = recital.latest?.written else @written
 
 // How far the lesson has got. In a run that goes by the clock, whatever has been pressed.
 pub live position = practice.notes_passed else @lesson?.played else 0
-pub live wanted: Press? = @lesson?.beats.get(@position)?.press
+pub live wanted: Press? = @lesson?.notes.get(@position)?.press
 
 // Saving a long transcript at every key would delay its sound.
 task keep_in_a_pause {

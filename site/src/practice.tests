@@ -299,9 +299,9 @@ test "after a whole tune, the weakest phrase is offered at the same speed" {
   var watch = begin_run(tab)
   tab.set_frame_rate(10)
   times = book_times("Ode to Joy", :whole, :three_quarters)
-  for i, beat in times.beats {
+  for i, timed in times.notes {
     if i + 1 is not 9 | 10 | 24 | 30 {
-      watch.press([("{keys.number_of(beat.press.note)}", times.due_ms[i])])
+      watch.press([("{keys.number_of(timed.press.note)}", times.due_ms[i])])
     }
   }
 

@@ -1,7 +1,7 @@
 // The piper playing a tune by himself. He has a transcript of his own, so that the player's only
 // ever holds what they pressed.
 import ./chanter
-import ./notation { Beat }
+import ./notation { TimedNote }
 import ./ornaments
 import ./player
 import ./practice
@@ -21,30 +21,30 @@ pub var latest: Recital? = none
 
 pub live playing: Text? = if perform.running { @latest?.title } else { none }
 
-pub fn start(tune: Tune) { start_at(:full, tune.title, tune.beats(:whole)) }
+pub fn start(tune: Tune) { start_at(:full, tune.title, tune.notes(:whole)) }
 
-pub fn start_at(speed: Speed, title: Str, beats: List<Beat>) {
+pub fn start_at(speed: Speed, title: Str, notes: List<TimedNote>) {
   practice.abandon()
   @latest = Recital { title, written: Transcript(player.shown.last_note()) }
   wind.borrow_helpers()
   if not wind.pipe.is_alive() { player.breathe() }
-  perform(beats, speed)
+  perform(notes, speed)
 }
 
-action perform(beats: List<Beat>, speed: Speed) {
+action perform(notes: List<TimedNote>, speed: Speed) {
   restart if running
 
   await until wind.pipe.phase == :sounding
   await sleep(settling_time)
-  for beat in beats {
+  for timed in notes {
     // A link can ask for more than the chanter can play. If he ran ahead of the sound, he'd let the
     // air out with notes still to come. He allows for ornaments that he leaves out too, so that a
     // tune has the same rhythm either way.
-    needed = chanter.time_needed(player.shown.last_note(), beat.press)
-    press = ornaments.as_played(beat.press, player.wants_ornaments)
+    needed = chanter.time_needed(player.shown.last_note(), timed.press)
+    press = ornaments.as_played(timed.press, player.wants_ornaments)
     if edit @latest is some(recital) { recital.written.write(press, Clock.now().ms(), true) }
     Speaker.send(:play(press))
-    await sleep(max(Duration.from_ms(speed.stretch(beat.ms)), needed))
+    await sleep(max(Duration.from_ms(speed.stretch(timed.ms)), needed))
   }
 
   wind.return_helpers()

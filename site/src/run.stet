@@ -20,14 +20,14 @@ pub type Run {
   pub readonly slips: Int = 0,
 }
   // Each note has exactly one verdict, and only keys that counted can be in tune.
-  claim @verdicts.size == @times.beats.size
+  claim @verdicts.size == @times.notes.size
   claim 0 <= @in_tune <= @verdicts.count(verdict => verdict != :missed)
 
 pub fn Run.new(times: Timetable) -> Run {
   claim result.times == times and result.slips == 0
   claim every verdict in result.verdicts { verdict == :missed }
 
-  Run { times, verdicts: List.filled(times.beats.size, Verdict.missed) }
+  Run { times, verdicts: List.filled(times.notes.size, Verdict.missed) }
 }
 
 // Whether a key is within this long of a note, where the limit is given for full speed.
@@ -37,7 +37,7 @@ spec fn Run.is_within(self, position: Int, at_ms: Int, limit_ms: Int) -> Bool {
 
 spec fn Run.could_take(self, position: Int, note: Note, at_ms: Int) -> Bool {
   @verdicts[position] == :missed
-    and @times.beats[position].press.note == note
+    and @times.notes[position].press.note == note
     and @is_within(position, at_ms, 240)
 }
 
@@ -58,7 +58,7 @@ pub fn Run.hear(edit self, note: Note, at_ms: Int, is_steady: Bool) -> Accent? {
   claim every i in 0..size {
     if before.could_take(i, note, at_ms)
         and every j in 0..i { not before.could_take(j, note, at_ms) } {
-      result == before.times.beats[i].press.accent
+      result == before.times.notes[i].press.accent
         and (@verdicts[i] == :on_time) == before.is_within(i, at_ms, 90)
         and (@verdicts[i] == :on_time
           or @verdicts[i]
@@ -86,7 +86,7 @@ pub fn Run.hear(edit self, note: Note, at_ms: Int, is_steady: Bool) -> Accent? {
   claim @times == before.times
 
   for i, due_ms in @times.due_ms {
-    wanted = @times.beats[i].press
+    wanted = @times.notes[i].press
     late_ms = at_ms - due_ms
     if @verdicts[i] == :missed and wanted.note == note and late_ms.abs() <= @times.window_ms() {
       @verdicts[i] = if late_ms.abs() <= @times.speed.stretch(on_time_ms) {

@@ -34,7 +34,7 @@ test "at the very end the last note can still be played, but nothing is a slip" 
 
 test "rattling through a tune in two seconds scores next to nothing" {
   times = book_times("Twinkle, Twinkle", :whole, :full)
-  keys = List.filled_by(42, i => (Int(times.beats[i].press.note) + 1, 1_920 + 48 * i))
+  keys = List.filled_by(42, i => (Int(times.notes[i].press.note) + 1, 1_920 + 48 * i))
   expect played(times, keys).count(:missed) >= 37
 }
 
@@ -47,7 +47,7 @@ test "the weakest phrase has most notes that weren't on time, and is the earlies
     for i, due in copy run.times.due_ms {
       is_faulty = " {faulty} ".contains(" {i + 1} ")
       _ = run.hear(
-        run.times.beats[i].press.note,
+        run.times.notes[i].press.note,
         due + (if is_faulty { [-100, 100, 99_000][i % 3] } else { 0 }),
         true,
       )

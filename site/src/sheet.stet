@@ -52,7 +52,7 @@ view OwnTools() {
 }
 
 fn play_back() {
-  recital.start(tunes.homemade("Your tune, played back", sharing.beats_of(@entries)))
+  recital.start(tunes.homemade("Your tune, played back", sharing.notes_of(@entries)))
 }
 
 // A browser may never answer, and that mustn't hold up the next Share.
@@ -60,7 +60,7 @@ action share() {
   restart if running
 
   (page, _) = window.location.href.cut('#')
-  link = "{page}#{sharing.to_fragment(sharing.beats_of(@entries))}"
+  link = "{page}#{sharing.to_fragment(sharing.notes_of(@entries))}"
   @uncopied = none
 
   // Unlike Clipboard.write, this fails in the same way if the clipboard is missing or throws.

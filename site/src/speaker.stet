@@ -4,8 +4,8 @@ import runs
 import sound
 import ./synth { Cue, Missed, Synth }
 
-// This is longer than a block of samples, so a stroke that starts a block late is still felt.
-const stroke_seconds = 0.005
+// This is longer than a block of samples, so a tap that starts a block late is still felt.
+const tap_seconds = 0.005
 
 // A request that's lost can take minutes to fail, and holds up any other for the same script.
 const patience = 5s
@@ -101,10 +101,10 @@ fn schedule_tap(at_ms: Int) {
   heard = context.get_output_timestamp()
   (some(audio_seconds), some(page_ms)) = (heard.context_time, heard.performance_time) else return
   seconds = max(audio_seconds + (F64(at_ms) - page_ms) / 1000.0, context.current_time)
-  stroke = ConstantSourceNode(context)
-  stroke.connect(route)
-  stroke.start(seconds)
-  stroke.stop(seconds + stroke_seconds)
+  tap = ConstantSourceNode(context)
+  tap.connect(route)
+  tap.start(seconds)
+  tap.stop(seconds + tap_seconds)
 }
 
 fn drop_sticks() {

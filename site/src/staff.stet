@@ -53,8 +53,8 @@ view Graces(graces: [Note]) {
 
 // One grace note has flags of its own, and several share three beams.
 fn flags(count: Int) -> Text {
-  stroke = if count == 1 { "q 2 4 6 6" } else { "h {(count - 1) * grace_width}" }
-  [0, 4, 8].map(drop => "M {grace_x(0) + 3} {flags_top + drop} {stroke}").join(" ")
+  flag = if count == 1 { "q 2 4 6 6" } else { "h {(count - 1) * grace_width}" }
+  [0, 4, 8].map(drop => "M {grace_x(0) + 3} {flags_top + drop} {flag}").join(" ")
 }
 
 pub view Clef() {

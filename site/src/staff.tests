@@ -22,8 +22,8 @@ test "the scale climbs the staff, and only high A needs a ledger line" {
   expect heads == ["70", "65", "60", "55", "50", "45", "40", "35", "30"]
 
   // Each note has a stem, and the last has a line through its head as well.
-  strokes = List.filled_by(9, i => tab.count(css("#entry-{i} .melody path")))
-  expect strokes == [1, 1, 1, 1, 1, 1, 1, 1, 2]
+  paths = List.filled_by(9, i => tab.count(css("#entry-{i} .melody path")))
+  expect paths == [1, 1, 1, 1, 1, 1, 1, 1, 2]
 }
 
 test "the staff's lines join up from the clef to the end" {

@@ -17,7 +17,7 @@ pub type Transcript { pub readonly opening: Note, pub readonly entries: List<Ent
       and entry.ornament == ornaments.between(entry.previous, entry.press.note, entry.press.accent)
   }
 
-// An entry without its ornament, which can always be worked out again.
+// A key's press as it's saved: an entry without its ornament, which can be worked out again.
 pub data Stroke { press: Press, at_ms: Int, is_heard: Bool }
 Stroke is Json
 

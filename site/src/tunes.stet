@@ -1,7 +1,7 @@
 // The tunes that come with the page, from easiest to hardest.
-import ./notation { Beat, Length }
+import ./notation { TimedNote, Length }
 
-pub data Tune { key title: Text, about: Text, phrases: List<List<Beat>>, pulse: Pulse }
+pub data Tune { key title: Text, about: Text, phrases: List<List<TimedNote>>, pulse: Pulse }
 
 // The drum's beat. If it isn't kept, the drum stops after the count. A tune with a pickup begins
 // that long before the beat.
@@ -51,18 +51,18 @@ fn tune(title: Str, about: Str, pulse: Pulse, unit_ms: Length, text: Str) -> Tun
 const notes_a_phrase = 8
 
 // A player's tune doesn't say where its phrases end, or where its beats fall.
-pub fn homemade(title: Str, beats: [Beat]) -> Tune {
-  claim result.phrases.flat_map(phrase => phrase) == beats
+pub fn homemade(title: Str, notes: [TimedNote]) -> Tune {
+  claim result.phrases.flat_map(phrase => phrase) == notes
 
-  var phrases = List<List<Beat>>()
-  for start in 0..beats.size by notes_a_phrase {
-    phrases.push(beats[start..min(start + notes_a_phrase, beats.size)])
+  var phrases = List<List<TimedNote>>()
+  for start in 0..notes.size by notes_a_phrase {
+    phrases.push(notes[start..min(start + notes_a_phrase, notes.size)])
   }
 
   Tune { title, about: "", phrases, pulse: Pulse { ms: 500, is_kept: false } }
 }
 
-pub fn Tune.beats(self, part: Part) -> List<Beat> {
+pub fn Tune.notes(self, part: Part) -> List<TimedNote> {
   match part {
     :whole => @phrases.flat_map(phrase => phrase)
     :phrase(number) => @phrases[number - 1]

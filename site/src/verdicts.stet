@@ -14,7 +14,7 @@ pub view Verdicts(run: Run) {
       verdict = run.verdicts[i]
       <li class={verdict.name}>
         <small>"{i + 1}"</small>
-        <b>{run.times.beats[i].press.note.letter}</b>
+        <b>{run.times.notes[i].press.note.letter}</b>
         <Mark verdict={verdict}/>
         <span>{verdict.words}</span>
       </li>
