@@ -1,6 +1,7 @@
 // Bagpipes Never Rest: a Highland bagpipe that adds its own ornaments.
 import ./guide
 import ./invitation
+import ./keeping
 import ./keys
 import ./lesson_controls
 import ./player
@@ -16,18 +17,20 @@ import ./tune_list
 import ./verdicts
 import ./volume
 import ./wind
-import ./keeping
 
 with Speaker = WebAudio {}
 
 // Nothing writes a new note down but a key, or the piper in a recital. Undo and loading write old
 // ones again.
-claim never uses Transcript.write except [player.press, recital.perform, player.clear, keeping.load]
+claim never uses Transcript.write except [player.press, recital.perform, keeping.offer_undo, keeping.load]
 
 // Nothing but the keyboard and the nine keys can press a note, and only the sheet's tools can
 // clear.
 claim never uses player.press except [handle_key, keys.Key]
-claim never uses player.clear except [sheet.OwnTools]
+claim never uses keeping.clear except [sheet.OwnTools]
+
+// Only Clear offers Undo. Stopping an action counts as using it.
+claim never uses keeping.offer_undo except [keeping.clear, keeping.withdraw_undo]
 
 const squeeze_a_key = 5
 

@@ -1,6 +1,4 @@
 // The player's fingers: what they press, and the transcript of it.
-import runs
-import widgets/toasts
 import ./keeping
 import ./lesson { Lesson }
 import ./notes { Accent, Note, Press }
@@ -8,53 +6,22 @@ import ./practice
 import ./recital
 import ./speaker { Speaker }
 import ./speed { Speed }
-import ./transcript { Transcript }
 import ./tunes { Part, Tune }
 import ./volume
 import ./wind
 
-pub var written = keeping.load()
 pub var accent = Accent.firm
 pub var lesson: Lesson? = none
-var is_clear_outdated = false
 
 // Whether the staff shows ornaments, and the piper plays them. The player's own keys always do.
 pub var wants_ornaments = true
 
 // The transcript of whoever played last, which ends on the note that the fingers are on.
-pub live shown = recital.latest?.written else @written
+pub live shown = recital.latest?.written else keeping.written
 
 // How far the lesson has got. In a run that goes by the clock, whatever has been pressed.
 pub live position = practice.notes_passed else @lesson?.played else 0
 pub live wanted: Press? = @lesson?.notes.get(@position)?.press
-
-// Saving a long transcript at every key would delay its sound.
-task keep_in_a_pause {
-  restart on @written.entries.size
-
-  await sleep(2s)
-  keep()
-}
-
-task keep_when_leaving {
-  loop {
-    await Window.wait_for(["visibilitychange", "pagehide"])
-    keep()
-  }
-}
-
-// Looking first keeps a visit from saving over a newer transcript than its own.
-fn keep() {
-  keeping.look_again()
-  keeping.save(@written)
-}
-
-// Carries on from what another visit has saved. It may have had a later Clear than this one's.
-pub fn resume() {
-  @is_clear_outdated = true
-  @written = keeping.load()
-  recital.hand_back()
-}
 
 pub fn choose_accent(chosen: Accent) { @accent = chosen }
 
@@ -70,7 +37,7 @@ pub fn press(note: Note, is_stressed: Bool, time_stamp: F64) {
   }
 
   pressed = Press { note, accent: if is_stressed { :heavy } else { tunes_accent else @accent } }
-  @written.write(pressed, Clock.now().ms(), is_heard)
+  keeping.write(pressed, is_heard)
   Speaker.send(:play(pressed))
 }
 
@@ -112,24 +79,4 @@ pub fn stop() {
   practice.abandon()
   recital.interrupt()
   wind.let_out()
-}
-
-// The fingers stay where they are, so the next ornament still suits the note that's sounding. For
-// the same reason, Undo can put the old notes back in front of any that have been played since.
-pub action clear() {
-  restart if running
-
-  cleared = replace(edit @written, Transcript(@written.last_note()))
-  @is_clear_outdated = false
-  is_undone = await runs.race(
-    () => await toasts.show_with_button("Cleared your transcript.", "Undo"),
-    () => {
-      await until @is_clear_outdated
-      false
-    },
-  )
-
-  if is_undone {
-    @written = Transcript.rewritten(cleared.opening, cleared.strokes() + @written.strokes())
-  }
 }

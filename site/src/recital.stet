@@ -1,6 +1,7 @@
 // The piper playing a tune by himself. He has a transcript of his own, so that the player's only
 // ever holds what they pressed.
 import ./chanter
+import ./keeping
 import ./notation { TimedNote }
 import ./ornaments
 import ./player
@@ -71,5 +72,5 @@ pub fn hand_back() {
   if @latest is none { return }
   interrupt()
   @latest = none
-  Speaker.send(:rest_on(player.written.last_note()))
+  Speaker.send(:rest_on(keeping.written.last_note()))
 }

@@ -1,6 +1,7 @@
 // The transcript, as one long staff.
 import browser
 import widgets/toasts
+import ./keeping
 import ./player
 import ./recital
 import ./sharing
@@ -48,7 +49,7 @@ pub view Sheet() {
 
 view OwnTools() {
   <button class="small" disabled={@entries.is_empty()} on.click={share()}>"Share"</button>
-  <button class="small" disabled={@entries.is_empty()} on.click={player.clear()}>"Clear"</button>
+  <button class="small" disabled={@entries.is_empty()} on.click={keeping.clear()}>"Clear"</button>
 }
 
 fn play_back() {
