@@ -3,7 +3,9 @@ import ./guide
 import ./invitation
 import ./keeping
 import ./keys
+import ./learning
 import ./lesson_controls
+import ./piping
 import ./player
 import ./practice
 import ./recital
@@ -37,8 +39,8 @@ const squeeze_a_key = 5
 fn handle_key(event: KeyEvent) {
   if event.ctrl or event.meta or event.alt { return }
   match event.code {
-    "Space" => if not event.repeat { player.breathe() }
-    "Escape" => player.stop()
+    "Space" => if not event.repeat { piping.breathe() }
+    "Escape" => piping.stop()
     "ArrowLeft" => wind.set_squeeze(wind.squeeze - squeeze_a_key)
     "ArrowRight" => wind.set_squeeze(wind.squeeze + squeeze_a_key)
     else => {
@@ -69,9 +71,9 @@ view Page() {
     <invitation.Invitation/>
     <div class="instrument">
       <stage.Stage/>
-      if player.lesson is some(lesson) { <guide.Guide lesson={lesson}/> } else { <keys.Accents/> }
+      if learning.lesson is some(lesson) { <guide.Guide lesson={lesson}/> } else { <keys.Accents/> }
       <keys.Keys/>
-      if player.lesson is some(lesson) { <lesson_controls.LessonControls lesson={lesson}/> }
+      if learning.lesson is some(lesson) { <lesson_controls.LessonControls lesson={lesson}/> }
       if practice.finished is some(run) { <verdicts.Verdicts run={run}/> }
       <sheet.Sheet/>
     </div>

@@ -1,6 +1,6 @@
 // The instruments that show the bag's pressure and air, and the controls beside them.
 import ./bag { Pressure }
-import ./player
+import ./piping
 import ./touches
 import ./tuning
 import ./wind
@@ -57,14 +57,14 @@ pub view Gauges() {
         class="primary"
         class.wanted={wind.pipe.needs_breath(wind.helpers) or wind.pipe.phase == :silent}
         aria-label="Breathe"
-        on.press={player.breathe()}
+        on.press={piping.breathe()}
       >
         "Breathe" <kbd class="keyboard-only">"Space"</kbd>
       </touches.Button>
       <touches.Button
         aria-label="Stop"
         disabled={not wind.pipe.is_alive() and not wind.pipe.wants_breath}
-        on.press={player.stop()}
+        on.press={piping.stop()}
       >
         "Stop" <kbd class="keyboard-only">"Esc"</kbd>
       </touches.Button>

@@ -1,9 +1,9 @@
 // The strip above the keys that leads the player through a tune.
 import icons { Icon }
 import ./keys
+import ./learning
 import ./lesson { Lesson }
 import ./notation { TimedNote }
-import ./player
 import ./practice
 import ./timetable { Timetable }
 
@@ -14,26 +14,21 @@ pub view Guide(lesson: Lesson) {
   <div class="guide">
     if practice.finished is some(run) {
       <p class="score" role="status">{run.score()}</p>
-      <button class="small" on.click={practice.start(lesson)}>"Again"</button>
+      <button class="small" on.click={learning.play_in_time()}>"Again"</button>
     } else if lesson.next() is none {
       <p class="score" role="status">
         <strong>"You played {@phrase_of}“{lesson.tune.title}”! "</strong>
         "{lesson.in_tune} of {@total} notes were in tune, with {lesson.slips.with_noun("slip", "slips")}."
       </p>
-      <button
-        class="small"
-        on.click={player.learn(lesson.tune, part: lesson.part, speed: lesson.speed)}
-      >
-        "Again"
-      </button>
+      <button class="small" on.click={learning.begin_again()}>"Again"</button>
     } else {
       <p class="progress">
-        <strong>{lesson.tune.title}</strong><span>"{player.position} of {@total}"</span>
+        <strong>{lesson.tune.title}</strong><span>"{learning.position} of {@total}"</span>
       </p>
       if practice.run is some(run) { <Count times={run.times}/> }
       <Upcoming lesson={lesson}/>
     }
-    <button class="small" on.click={player.leave_lesson()}>"Leave tune"</button>
+    <button class="small" on.click={learning.leave()}>"Leave tune"</button>
   </div>
 }
 
@@ -61,7 +56,7 @@ fn distance_to_line(times: Timetable, position: Int, now_ms: Int) -> F64 {
 
 view Upcoming(lesson: Lesson) {
   live slide = if practice.run is some(run) {
-    distance_to_line(run.times, player.position, practice.now_ms)
+    distance_to_line(run.times, learning.position, practice.now_ms)
   } else {
     0.0
   }
@@ -71,7 +66,7 @@ view Upcoming(lesson: Lesson) {
     class.timed={practice.is_under_way}
     style.--slide="{@slide.round_to(1)}px"
   >
-    for i in player.position..min(player.position + notes_shown, lesson.notes.size) {
+    for i in learning.position..min(learning.position + notes_shown, lesson.notes.size) {
       timed = lesson.notes[i]
       <li style.width="{width_of(timed)}px">
         <b>"{keys.number_of(timed.press.note)}"</b>

@@ -1,8 +1,8 @@
 // Shows the tune that came in the page's link, if one did.
 import router
+import ./learning
 import ./recital
 import ./sharing
-import ./tune_list
 import ./tunes
 
 pub view Invitation() {
@@ -16,7 +16,7 @@ pub view Invitation() {
       <div class="alert invitation">
         <p>"Someone has sent you a tune of {notes.size.with_noun("note", "notes")}."</p>
         <button class="primary small" on.click={recital.start(tune)}>"Hear it"</button>
-        <button class="small" on.click={tune_list.learn(tune)}>"Learn it"</button>
+        <button class="small" on.click={learning.begin(tune)}>"Learn it"</button>
       </div>
     }
   }

@@ -1,6 +1,7 @@
 // The nine melody keys, and the accent that they're played with.
 import ./chanter
 import ./fingering { Fingering, Hole }
+import ./learning
 import ./notes { Accent, Note }
 import ./player
 import ./touches
@@ -34,7 +35,7 @@ view Key(note: Note) {
   <button
     class="key plain"
     class.held={note == player.shown.last_note()}
-    class.wanted={note == player.wanted?.note}
+    class.wanted={note == learning.wanted?.note}
     aria-label="Play {note.label}"
     on.pointerdown={if event.button == 0 { player.press(note, event.shift, event.time_stamp) }}
     on.touchstart={

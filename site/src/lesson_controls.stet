@@ -1,8 +1,7 @@
 // The row below the keys that chooses what to practise, and how.
+import ./learning
 import ./lesson { Lesson }
-import ./player
 import ./practice
-import ./recital
 import ./speed { Speed }
 
 pub view LessonControls(lesson: Lesson) {
@@ -10,13 +9,10 @@ pub view LessonControls(lesson: Lesson) {
     <PartChoice lesson={lesson}/>
     <SpeedChoice lesson={lesson}/>
     <div class="actions">
-      <button class="small" on.click={hear(lesson)}>"Hear"</button>
-      <button class="small" on.click={practice.start(lesson)}>"Play in time"</button>
+      <button class="small" on.click={learning.hear_part()}>"Hear"</button>
+      <button class="small" on.click={learning.play_in_time()}>"Play in time"</button>
       if lesson.part == :whole and practice.finished?.weakest_phrase(lesson.tune) is some(number) {
-        <button
-          class="primary small"
-          on.click={player.begin_lesson(lesson.tune, :phrase(number), lesson.speed)}
-        >
+        <button class="primary small" on.click={learning.choose_part(:phrase(number))}>
           "Practise phrase {number}"
         </button>
       }
@@ -24,21 +20,12 @@ pub view LessonControls(lesson: Lesson) {
   </div>
 }
 
-fn hear(lesson: Lesson) {
-  player.restart_lesson()
-  recital.start_at(lesson.speed, lesson.title(), lesson.notes)
-}
-
 // The whole tune is option 0.
 view PartChoice(lesson: Lesson) {
   live phrase_count = lesson.tune.phrases.size
 
   fn choose(number: Int) {
-    player.begin_lesson(
-      lesson.tune,
-      if number == 0 { :whole } else { :phrase(number) },
-      lesson.speed,
-    )
+    learning.choose_part(if number == 0 { :whole } else { :phrase(number) })
   }
 
   <label>
@@ -58,7 +45,7 @@ view PartChoice(lesson: Lesson) {
 view SpeedChoice(lesson: Lesson) {
   <label>
     "Speed"
-    <select value={lesson.speed} on.change={player.begin_lesson(lesson.tune, lesson.part, value)}>
+    <select value={lesson.speed} on.change={learning.choose_speed(value)}>
       for speed in Speed.all {
         <option value={speed.name}>"{speed.percent}%"</option>
       }

@@ -2,7 +2,7 @@
 // stamps the browser's frames and events.
 import ./lesson { Lesson }
 import ./notes { Accent, Note }
-import ./player
+import ./piping
 import ./recital
 import ./run { Run }
 import ./speaker { Speaker }
@@ -26,10 +26,10 @@ pub live finished: Run? = if @is_under_way { none } else { @run }
 pub live notes_passed: Int? = @run?.times.notes_passed(@now_ms)
 pub live is_counting_in = @run?.is_counting_in(@now_ms) else false
 
+// Any earlier run has to have been forgotten.
 pub fn start(lesson: Lesson) {
-  player.restart_lesson()
   recital.hand_back()
-  if wind.pipe.is_alive() { Speaker.wake() } else { player.breathe() }
+  if wind.pipe.is_alive() { Speaker.wake() } else { piping.breathe() }
   times = Timetable(lesson)
   @run = Run(times)
   keep_the_beat(times)

@@ -4,6 +4,7 @@ import ./chanter
 import ./keeping
 import ./notation { TimedNote }
 import ./ornaments
+import ./piping
 import ./player
 import ./practice
 import ./speaker { Speaker }
@@ -28,7 +29,7 @@ pub fn start_at(speed: Speed, title: Str, notes: List<TimedNote>) {
   practice.abandon()
   @latest = Recital { title, written: Transcript(player.shown.last_note()) }
   wind.borrow_helpers()
-  if not wind.pipe.is_alive() { player.breathe() }
+  if not wind.pipe.is_alive() { piping.breathe() }
   perform(notes, speed)
 }
 
@@ -61,7 +62,12 @@ task end_with_the_bag {
   interrupt()
 }
 
-// This leaves the bag as it is.
+// If he's playing, he stops and lets the air out. His transcript stays.
+pub fn stop() {
+  if @playing is not none { piping.stop() }
+}
+
+// He stops, but leaves the bag as it is.
 pub fn interrupt() {
   perform.stop()
   wind.return_helpers()

@@ -91,7 +91,7 @@ view Uncopied(link: Str) {
 }
 
 fn leave_recital() {
-  if recital.playing is not none { player.stop() }
+  recital.stop()
   recital.hand_back()
 }
 

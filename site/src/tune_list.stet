@@ -1,6 +1,6 @@
 // The tunes to choose from.
 import icons { Icon }
-import ./player
+import ./learning
 import ./recital
 import ./tunes { Tune }
 
@@ -16,30 +16,23 @@ pub view TuneList() {
 view Row(tune: Tune) {
   live is_playing = recital.playing == tune.title
 
-  <li class.current={player.lesson?.tune.title == tune.title}>
+  <li class.current={learning.lesson?.tune.title == tune.title}>
     <div><b>{tune.title}</b><small>{tune.about}</small></div>
     <button
       class="small icon"
       class.primary={@is_playing}
       aria-label="{if @is_playing { "Stop" } else { "Listen to" }} {tune.title}"
-      on.click={if @is_playing { player.stop() } else { listen(tune) }}
+      on.click={if @is_playing { recital.stop() } else { listen(tune) }}
     >
       <Icon name={if @is_playing { icons.square } else { icons.play }}/>
     </button>
-    <button class="small" aria-label="Learn {tune.title}" on.click={learn(tune)}>"Learn"</button>
+    <button class="small" aria-label="Learn {tune.title}" on.click={learning.begin(tune)}>"Learn"</button>
   </li>
 }
 
 fn listen(tune: Tune) {
   recital.start(tune)
-  show_stage()
-}
 
-pub fn learn(tune: Tune) {
-  player.learn(tune)
-  show_stage()
+  // On a phone, this list is a long way below the piper.
+  Window.scroll_into_view("stage")
 }
-
-// On a phone, this list is a long way below the piper, and an invitation can push the keys out of
-// sight.
-fn show_stage() { Window.scroll_into_view("stage") }
