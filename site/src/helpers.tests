@@ -158,6 +158,12 @@ pub fn progress(tab: BrowserTab) -> Text { tab.texts(css(".progress span")).join
 
 pub fn score(tab: BrowserTab) -> Text { tab.texts(css(".score")).join("") }
 
+// A transcript of one high G, as it's saved. `opening` is the name of the note before it.
+pub fn saved_high_g(opening: Str) -> Text {
+  stroke = `{"press":{"note":"high_g","accent":"firm"},"at_ms":0,"is_heard":true}`
+  `{"opening":"` + opening + `","strokes":[` + stroke + "]}"
+}
+
 pub fn book_times(title: Str, part: Part, speed: Speed) -> Timetable {
   tune = tunes.book.first_where(it => it.title == title) else panic("the book has no {title}")
   Timetable(Lesson(tune, part, speed))

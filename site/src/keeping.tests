@@ -1,5 +1,5 @@
 import test_tabs { css, open_blank_tab, open_tab, wait }
-import ./helpers { click_key, held_key, letters, play, read_out }
+import ./helpers { click_key, held_key, letters, play, read_out, saved_high_g }
 import ./notes { Press }
 
 // These have the real speaker, since a page that's being reloaded can't reach a test's fake.
@@ -65,8 +65,7 @@ test "a pause saves the tune, in case the tab crashes" {
 
 test "a saved tune names its notes, and not their letters" {
   tab = open_blank_tab()
-  stroke = `{"press":{"note":"high_g","accent":"firm"},"at_ms":0,"is_heard":true}`
-  tab.store(:session, "transcript", `{"opening":"low_a","strokes":[` + stroke + "]}")
+  tab.store(:session, "transcript", saved_high_g("low_a"))
   tab.visit("/")
   expect letters(tab) == "HG"
 }
@@ -85,8 +84,7 @@ test "a visit that comes back takes up a newer transcript, and can't undo its ow
   tab.click("Clear")
   play(tab, "4")
   tab.hide()
-  stroke = `{"press":{"note":"high_g","accent":"firm"},"at_ms":0,"is_heard":true}`
-  tab.store(:session, "transcript", `{"opening":"c","strokes":[` + stroke + "]}", is_heard: false)
+  tab.store(:session, "transcript", saved_high_g("c"), is_heard: false)
 
   // The save that was waiting for a pause comes due first.
   wait(3s)

@@ -1,5 +1,5 @@
-import test_tabs { open_tab, role, wait }
-import ./helpers { FakeSpeaker, play, presses_sent, reading, struck_in }
+import test_tabs { open_blank_tab, open_tab, role, wait }
+import ./helpers { FakeSpeaker, play, presses_sent, reading, saved_high_g, struck_in }
 import ./notes { Press }
 
 fn last_pressure(cues: [Cue]) -> Int? {
@@ -26,6 +26,26 @@ test "the sound starts on the note and the volume that were set"
   expect Speaker.cues[..2] == [:volume(25), :rest_on(:b)]
   tab.type("Volume", "0")
   expect Speaker.cues.has(:volume(0))
+}
+
+test "the sound starts on E, at the volume that the slider shows"
+    with test_tabs, Speaker = FakeSpeaker {} {
+  expect struck_in().value("Volume") == "60"
+  expect Speaker.cues[..2] == [:volume(60), :rest_on(:e)]
+}
+
+test "the sound starts on a saved transcript's last note, or on that of a newer one"
+    with test_tabs, Speaker = FakeSpeaker {} {
+  tab = open_blank_tab()
+  tab.store(:session, "transcript", saved_high_g("low_a"))
+  tab.visit("/")
+  tab.press("space")
+  expect Speaker.cues[1] == :rest_on(:high_g)
+  tab.hide()
+  tab.store(:session, "transcript", `{"opening":"c","strokes":[]}`, is_heard: false)
+  tab.show()
+  tab.press("space")
+  expect Speaker.cues.last_where(cue => cue is :rest_on(_)) == :rest_on(:c)
 }
 
 test "the sound follows the pressure, down to nothing" with test_tabs, Speaker = FakeSpeaker {} {
