@@ -2,6 +2,7 @@
 // for each thing that it shows.
 import test_tabs { BrowserTab, css, open_blank_tab, open_tab, wait }
 import ./lesson { Lesson }
+import ./missed { Missed }
 import ./notation
 import ./notes { Press }
 import ./speaker { Speaker }
@@ -12,14 +13,18 @@ import ./tunes { Part }
 
 with Speaker = FakeSpeaker {}
 
-pub data FakeSpeaker { is_awake: Bool = false, cues: List<Cue> = [], taps: List<Int> = [] }
+pub data FakeSpeaker { wakes: Int = 0, missed: Missed = Missed {}, cues: List<Cue> = [], taps: List<Int> = [] }
 
-// Like the real one, it misses whatever is sent before it's woken.
+// `cues` are those that reach the synthesizer. This one's is ready as soon as it's woken, and like
+// the real one's, is first told what it has missed.
 pub FakeSpeaker is Speaker {
-  fn wake(edit self) { @is_awake = true }
+  fn wake(edit self) {
+    if @wakes == 0 { @cues = @missed.cues() }
+    @wakes += 1
+  }
 
   fn send(edit self, cue: Cue) {
-    if @is_awake { @cues.push(cue) }
+    if @wakes == 0 { @missed.add(cue) } else { @cues.push(cue) }
   }
 
   fn tap(edit self, at_ms: Int) { @taps.push(at_ms) }

@@ -5,10 +5,10 @@ import storage
 import widgets/toasts
 import ./notes { Note, Press }
 import ./recital
+import ./speaker { Speaker }
 import ./transcript { Stroke, Transcript }
 
-// Pipers strike in on E.
-data Kept { opening: Note = :e, strokes: List<Stroke> = [] }
+data Kept { opening: Note = notes.opening, strokes: List<Stroke> = [] }
 Kept is Json
 
 live kept = storage.slot(
@@ -24,6 +24,9 @@ pub var written = load()
 fn load() -> Transcript {
   Transcript.rewritten(@kept.value.opening, @kept.value.strokes)
 }
+
+// The fingers begin where the saved transcript left them.
+task place_fingers { Speaker.send(:rest_on(@written.last_note())) }
 
 pub fn write(press: Press, is_heard: Bool) { @written.write(press, Clock.now().ms(), is_heard) }
 
@@ -76,6 +79,7 @@ fn take_up_newer() {
   withdraw_undo()
   @written = load()
   recital.hand_back()
+  place_fingers.restart()
 }
 
 // The slot's own notice is fixed to the foot of the window, where it would cover the keys.

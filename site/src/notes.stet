@@ -28,6 +28,9 @@ claim Note.all.map(note => note.hertz)
     it => 480 * it.0 / it.1
   )
 
+// Pipers strike in on E, so that's where the fingers start.
+pub const opening = Note.e
+
 // A pipe can't play louder, so it stresses a note by ornamenting it more.
 pub table Accent | label: Str {
   light          | "Light"

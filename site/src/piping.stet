@@ -1,19 +1,16 @@
 // Starts and stops the pipe, whoever is playing it.
-import ./player
 import ./practice
 import ./recital
 import ./speaker { Speaker }
-import ./volume
 import ./wind
 
-// The synthesizer isn't made until the first breath, so it has to be told what it has missed.
+// Unlike the helper's breaths, this comes from a click or a key, so it can start the sound.
 pub fn breathe() {
   Speaker.wake()
-  Speaker.send(:volume(volume.percent))
-  Speaker.send(:rest_on(player.shown.last_note()))
   wind.breathe()
 }
 
+// Lets the air out, and ends any run or recital.
 pub fn stop() {
   practice.abandon()
   recital.interrupt()

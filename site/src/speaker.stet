@@ -2,7 +2,9 @@
 import browser
 import runs
 import sound
-import ./synth { Cue, Missed, Synth }
+import ./missed { Missed }
+import ./notes
+import ./synth { Cue, Synth }
 
 // This is longer than a block of samples, so a tap that starts a block late is still felt.
 const tap_seconds = 0.005
@@ -137,7 +139,7 @@ action discard(context: AudioContext) {
 // This only returns if the script fails to load.
 fn deliver(context: AudioContext) {
   rate = F64(context.sample_rate)
-  var (node, kept) = await sound.keep(context, () => Synth(rate, :e), Synth.fill) else {
+  var (node, kept) = await sound.keep(context, () => Synth(rate, notes.opening), Synth.fill) else {
     @is_not_loaded = true
     return
   }

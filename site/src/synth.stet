@@ -12,21 +12,6 @@ import ./tuning
 // What the page can tell the synthesizer.
 pub type Cue = play(Press) | rest_on(Note) | pressure(Pressure) | volume(percent: Int)
 
-// Where the cues have left the pipe, while there was no synthesizer to follow them. It has no room
-// for the notes on the way, so they can't be played late.
-pub data Missed { note: Note = :e, pressure: Pressure = 0, percent: Int = 0 }
-
-pub fn Missed.add(edit self, cue: Cue) {
-  match cue {
-    :play(press) => @note = press.note
-    :rest_on(note) => @note = note
-    :pressure(pressure) => @pressure = pressure
-    :volume(percent) => @percent = percent
-  }
-}
-
-pub fn Missed.cues(self) -> List<Cue> { [:volume(@percent), :rest_on(@note), :pressure(@pressure)] }
-
 const chanter_bore: List<Resonance> = [
   Resonance { hertz: 1500.0, width: 450.0, gain: 1.3 },
   Resonance { hertz: 3000.0, width: 700.0, gain: 2.0 },

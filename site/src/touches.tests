@@ -64,10 +64,10 @@ data Worked {
   letters: Text,
 }
 
-// Each breath tells the speaker the volume.
+// Each breath wakes the speaker.
 fn worked(tab: BrowserTab) -> Worked {
   Worked {
-    breaths: Speaker.cues.count(cue => cue is :volume(_)),
+    breaths: Speaker.wakes,
     is_stopped: tab.is_disabled("Stop"),
     turned_on: helpers_on(tab) + accents_on(tab),
     is_squeezing_hard: arm(tab) > 75,

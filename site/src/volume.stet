@@ -4,9 +4,10 @@ import ./speaker { Speaker }
 
 pub var percent = 60
 
-fn set(chosen: Int) {
-  @percent = chosen
-  Speaker.send(:volume(chosen))
+task tell_speaker {
+  restart on @percent
+
+  Speaker.send(:volume(@percent))
 }
 
 // The arrow keys belong to this slider while it has the focus, and not to the arm.
@@ -20,7 +21,7 @@ pub view Volume() {
       max="100"
       step="5"
       value={@percent}
-      on.input={set(value)}
+      on.input={@percent = value}
       on.keydown={if event.code.starts_with("Arrow") { event.stop_propagation() }}
     />
   </label>
