@@ -1,7 +1,7 @@
 // Carries cues from the page to the synthesizer, which lives on the browser's audio thread.
 import browser
-import runs
 import sound
+import worker
 import ./missed { Missed }
 import ./notes
 import ./synth { Cue, Synth }
@@ -35,68 +35,149 @@ pub WebAudio is Speaker {
   fn cancel_taps(self) { drop_sticks() }
 }
 
-// There's no synthesizer, and there never will be.
-pub var is_unavailable = false
+// It's awaited at first, and each of the other states is final.
+type Synthesizer = awaited(Awaited) | loaded(Loaded) | unavailable
 
-// The synthesizer's script didn't come, or hasn't for a long time. It may at the next breath.
-pub var is_not_loaded = false
+data Awaited {
+  missed: Missed = Missed {},
+  // A breath asks for a try at loading by leaving a context here. Each try needs a new one, since a
+  // context never asks twice for a script.
+  next_try: AudioContext? = none,
+  // Whether any try has failed, or outlasted `patience`.
+  is_overdue: Bool = false,
+}
 
-// The browser wouldn't resume the sound, but may next time. The synthesizer still gets its cues, so
-// that it doesn't come back stuck on an old note.
-pub var is_paused = false
+data Loaded {
+  context: AudioContext,
+  node: AudioNode,
+  unsent: List<Cue>,
+  // Each tap reaches the node through this, so disconnecting it calls off those still to come.
+  sticks: GainNode? = none,
+  // The browser wouldn't resume the sound, but may next time. The synthesizer still gets its cues,
+  // so that it doesn't come back stuck on an old note.
+  is_paused: Bool = false,
+}
 
-// These are none until the synthesizer has loaded.
-var audio: AudioContext? = none
-var synthesizer: AudioNode? = none
+var synthesizer = Synthesizer.awaited(Awaited {})
 
-// A context never asks twice for a script, so each try at loading it has a new one.
-var next_try: AudioContext? = none
+// Why there's no sound. The next breath may mend all but the first.
+pub type Trouble = unavailable | not_loaded | paused
 
-var missed = Missed {}
-var unsent: List<Cue> = []
-
-// Each tap reaches the synthesizer through this, so disconnecting it calls off those still to come.
-var sticks: GainNode? = none
+pub live trouble: Trouble? = match @synthesizer {
+  :awaited(awaited) => if awaited.is_overdue { :not_loaded } else { none }
+  :loaded(loaded) => if loaded.is_paused { :paused } else { none }
+  :unavailable => :unavailable
+}
 
 fn open_audio() {
-  // A page with no https has the first of these, but not the second.
-  if not (window.supports("AudioContext") and window.supports("AudioWorkletNode")) {
-    @is_unavailable = true
-  } else if @audio is some(context) {
-    resume(context)
-  } else if @next_try is none {
-    @next_try = AudioContext()
+  if @synthesizer is :loaded(loaded) {
+    resume(loaded.context)
+  } else if not has_web_audio() {
+    @synthesizer = :unavailable
+  } else if edit @synthesizer is :awaited(awaited) and awaited.next_try is none {
+    awaited.next_try = AudioContext()
   }
+}
+
+// A page with no https has the first of these, but not the second.
+fn has_web_audio() -> Bool {
+  window.supports("AudioContext") and window.supports("AudioWorkletNode")
 }
 
 // A phone suspends the sound for a call, and doesn't always bring it back.
 action resume(context: AudioContext) {
   restart if running
 
-  await context.resume() catch _ {
-    @is_paused = true
-    return
-  }
+  var is_refused = false
+  await context.resume() catch _ { is_refused = true }
+  if edit @synthesizer is :loaded(loaded) { loaded.is_paused = is_refused }
+}
 
-  @is_paused = false
+live is_try_wanted = @synthesizer is :awaited(awaited) and awaited.next_try is not none
+
+fn take_next_try() -> AudioContext? {
+  if edit @synthesizer is :awaited(awaited) { awaited.next_try.take() } else { none }
+}
+
+fn mark_overdue() {
+  if edit @synthesizer is :awaited(awaited) { awaited.is_overdue = true }
+}
+
+// Makes one try at a time, until one succeeds and so ends this task. A breath that comes during a
+// try gets its own if that fails, as the connection may be back.
+task keep_trying {
+  run while @synthesizer is :awaited(_)
+
+  loop {
+    await until @is_try_wanted
+    context = take_next_try() else continue
+    run_synthesizer(context)
+    await race(() => await sleep(patience), () => { await until not run_synthesizer.running })
+    mark_overdue()
+
+    // A slow try may yet succeed, so it only gives way to another.
+    await until not run_synthesizer.running or @is_try_wanted
+    run_synthesizer.stop()
+    discard(context)
+  }
+}
+
+action discard(context: AudioContext) {
+  overlap if running
+
+  await context.close() catch _ {}
+}
+
+// One try. A synthesizer only lasts as long as the action that loaded it, so if it loads, this
+// stays to deliver its cues, and never ends.
+action run_synthesizer(context: AudioContext) {
+  skip if running
+
+  rate = F64(context.sample_rate)
+  var (node, kept) =
+    await sound.keep(context, () => Synth(rate, notes.opening), Synth.fill) else return
+  connect(context, node)
+  await deliver_cues(edit kept)
+}
+
+fn connect(context: AudioContext, node: AudioNode) {
+  :awaited(awaited) = @synthesizer else return
+  if awaited.next_try is some(spare) { discard(spare) }
+  node.connect(context.destination)
+  @synthesizer = :loaded(Loaded { context, node, unsent: awaited.missed.cues() })
 }
 
 fn enqueue(cue: Cue) {
-  if @audio is none { @missed.add(cue) } else { @unsent.push(cue) }
+  match edit @synthesizer {
+    :awaited(awaited) => awaited.missed.add(cue)
+    :loaded(loaded) => loaded.unsent.push(cue)
+    :unavailable => {}
+  }
+}
+
+fn deliver_cues(edit kept: worker.Kept<Synth>) {
+  loop {
+    await until @synthesizer is :loaded(loaded) and not loaded.unsent.is_empty()
+    cues = take_unsent()
+    await kept.run((edit it) => it.follow(cues))
+  }
+}
+
+fn take_unsent() -> List<Cue> {
+  if edit @synthesizer is :loaded(loaded) { replace(edit loaded.unsent, []) } else { [] }
 }
 
 // Sound that isn't running has a clock that stands still, so its taps would come off the beat.
 fn schedule_tap(at_ms: Int) {
-  context = @audio else return
-  node = @synthesizer else return
+  :loaded(Loaded { context, node, sticks, .. }) = @synthesizer else return
   if context.state != :running {
     drop_sticks()
     return
   }
 
-  route = @sticks else GainNode(context)
+  route = sticks else GainNode(context)
   route.connect(node)
-  @sticks = route
+  if edit @synthesizer is :loaded(loaded) { loaded.sticks = route }
 
   // The two clocks are compared afresh for each tap, and at the ear, so that neither their drift
   // nor the delay of wireless headphones parts the drum from the notes.
@@ -110,49 +191,7 @@ fn schedule_tap(at_ms: Int) {
 }
 
 fn drop_sticks() {
-  if @sticks.take() is some(route) { route.disconnect() }
-}
-
-// A breath that comes during one try gets its own if that fails, as the connection may be back.
-task load {
-  loop {
-    await until @next_try is not none
-    context = @next_try.take() else continue
-    await runs.race(() => await deliver(context), () => await lose_patience())
-    discard(context)
-  }
-}
-
-// This returns once the script is overdue, and a breath has asked for another try.
-fn lose_patience() {
-  await sleep(patience)
-  @is_not_loaded = @audio is none
-  await until @is_not_loaded and @next_try is not none
-}
-
-action discard(context: AudioContext) {
-  overlap if running
-
-  await context.close() catch _ {}
-}
-
-// This only returns if the script fails to load.
-fn deliver(context: AudioContext) {
-  rate = F64(context.sample_rate)
-  var (node, kept) = await sound.keep(context, () => Synth(rate, notes.opening), Synth.fill) else {
-    @is_not_loaded = true
-    return
-  }
-
-  if @next_try.take() is some(spare) { discard(spare) }
-  node.connect(context.destination)
-  @audio = context
-  @synthesizer = node
-  @is_not_loaded = false
-  @unsent = @missed.cues()
-  loop {
-    await until not @unsent.is_empty()
-    cues = replace(edit @unsent, [])
-    await kept.run((edit it) => it.follow(cues))
+  if edit @synthesizer is :loaded(loaded) and loaded.sticks.take() is some(route) {
+    route.disconnect()
   }
 }

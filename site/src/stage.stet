@@ -8,7 +8,7 @@ import ./piper
 import ./player
 import ./practice
 import ./recital
-import ./speaker
+import ./speaker { Trouble }
 import ./wind
 
 // Dragging across this share of the picture takes the arm from slack to its hardest squeeze.
@@ -66,24 +66,14 @@ pub view Stage() {
       </svg>
       <p class="advice {@tip.name}" role="status">{@tip.words}</p>
       <p class="how">"Drag sideways to squeeze the bag"</p>
-      <SoundWarning/>
+      if speaker.trouble is some(trouble) { <p class="warning" role="alert">{warning(trouble)}</p> }
     </div>
     <gauges.Gauges/>
   </section>
 }
 
-view SoundWarning() {
-  if speaker.is_unavailable {
-    <p class="warning" role="alert">
-      "This browser won't make the sound here. It needs Web Audio, and an https address."
-    </p>
-  } else if speaker.is_not_loaded {
-    <p class="warning" role="alert">
-      "The sound didn't load. Check your connection, and take a breath to try again."
-    </p>
-  } else if speaker.is_paused {
-    <p class="warning" role="alert">
-      "The browser has paused the sound. Take a breath to try again."
-    </p>
-  }
+table warning(trouble: Trouble) -> Str {
+  :unavailable => "This browser won't make the sound here. It needs Web Audio, and an https address."
+  :not_loaded => "The sound didn't load. Check your connection, and take a breath to try again."
+  :paused => "The browser has paused the sound. Take a breath to try again."
 }
