@@ -29,7 +29,7 @@ claim never uses Transcript.write except [player.press, recital.perform, keeping
 // Nothing but the keyboard and the nine keys can press a note, and only the sheet's tools can
 // clear.
 claim never uses player.press except [handle_key, keys.Key]
-claim never uses keeping.clear except [sheet.OwnTools]
+claim never uses keeping.clear except [sheet.ShareAndClear]
 
 // Only Clear offers Undo. Stopping an action counts as using it.
 claim never uses keeping.offer_undo except [keeping.clear, keeping.withdraw_undo]

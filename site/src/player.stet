@@ -1,4 +1,4 @@
-// The player's fingers: what they press, and the transcript of it.
+// The player's fingers: what a press does, and which transcript shows where they are.
 import ./keeping
 import ./learning
 import ./notes { Accent, Note, Press }
@@ -13,6 +13,9 @@ pub var wants_ornaments = true
 
 // The transcript of whoever played last, which ends on the note that the fingers are on.
 pub live shown = recital.latest?.written else keeping.written
+
+// Whether that's the player's own, and not the piper's.
+pub live is_own_shown = recital.latest is none
 
 pub fn choose_accent(chosen: Accent) { @accent = chosen }
 

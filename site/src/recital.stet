@@ -7,6 +7,7 @@ import ./ornaments
 import ./piping
 import ./player
 import ./practice
+import ./sharing
 import ./speaker { Speaker }
 import ./speed { Speed }
 import ./transcript { Transcript }
@@ -24,6 +25,10 @@ pub var latest: Recital? = none
 pub live playing: Text? = if perform.running { @latest?.title } else { none }
 
 pub fn start(tune: Tune) { start_at(:full, tune.title, tune.notes(:whole)) }
+
+pub fn play_back() {
+  start(tunes.homemade("Your tune, played back", sharing.notes_of(keeping.written.entries)))
+}
 
 pub fn start_at(speed: Speed, title: Str, notes: List<TimedNote>) {
   practice.abandon()
@@ -79,4 +84,10 @@ pub fn hand_back() {
   interrupt()
   @latest = none
   Speaker.send(:rest_on(keeping.written.last_note()))
+}
+
+// Unlike a key that takes over, this lets out any air that he was playing on.
+pub fn leave() {
+  stop()
+  hand_back()
 }

@@ -2,7 +2,7 @@
 
 header { display: flex; flex-wrap: wrap; align-items: center; gap: 4px 6px }
 h2 { margin-right: 2px }
-.tools, .last-tools { display: flex; gap: 6px }
+.listening-tools, .transcript-tools { display: flex; gap: 6px }
 
 .tally {
   flex: 1;
@@ -18,7 +18,7 @@ h2 { margin-right: 2px }
 @container (width < 46rem) {
   h2 { flex: auto }
   .tally { flex-basis: calc(100% - 9rem); order: 1 }
-  .last-tools { order: 1 }
+  .transcript-tools { order: 1 }
 }
 
 /* Toasts that were fixed to the window would be over a key at some scroll position. These lie over
@@ -46,9 +46,6 @@ h2 { margin-right: 2px }
     .sheet :global(.toast button) { min-height: 2.25rem }
   }
 }
-
-.uncopied { display: flex; align-items: flex-end; gap: 6px }
-.uncopied label { flex: 1; min-width: 0 }
 
 .paper {
   display: flex;

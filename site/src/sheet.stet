@@ -1,20 +1,15 @@
 // The transcript, as one long staff.
-import browser
 import widgets/toasts
+import ./copying
 import ./keeping
 import ./player
 import ./recital
-import ./sharing
 import ./staff
 import ./study
 import ./transcript { Entry }
-import ./tunes
 
 // Drawing thousands of notes would make each key slow, so the older ones wait to be asked for.
 const notes_at_a_time = 150
-
-// The link from the latest Share, if the browser wouldn't copy it.
-var uncopied: Text? = none
 
 live entries = player.shown.entries
 
@@ -23,76 +18,43 @@ pub view Sheet() {
     <header>
       <h2>{recital.latest?.title else "Your transcript"}</h2>
       <p class="tally">{tally()}</p>
-      <div class="tools">
-        <button class="small" on.click={player.toggle_ornaments()}>
-          if player.wants_ornaments { "Remove ornaments" } else { "Restore ornaments" }
-        </button>
-        if recital.latest is none {
-          <button class="small" disabled={@entries.is_empty()} on.click={play_back()}>
-            "Play back"
-          </button>
-        }
-      </div>
-      <div class="last-tools">
-        if recital.latest is none {
-          <OwnTools/>
-        } else {
-          <button class="small" on.click={leave_recital()}>"Back to yours"</button>
-        }
-      </div>
+      <Tools/>
     </header>
+    // These are the whole page's toasts. Each is about the transcript, so sheet.css lays them over
+    // the tally, and from here their Undo comes next after Clear for the Tab key.
     <toasts.ToastList/>
-    if @uncopied is some(link) { <Uncopied link={link}/> }
+    <copying.UncopiedLink/>
     <Paper/>
   </section>
 }
 
-view OwnTools() {
-  <button class="small" disabled={@entries.is_empty()} on.click={share()}>"Share"</button>
-  <button class="small" disabled={@entries.is_empty()} on.click={keeping.clear()}>"Clear"</button>
-}
-
-fn play_back() {
-  recital.start(tunes.homemade("Your tune, played back", sharing.notes_of(@entries)))
-}
-
-// A browser may never answer, and that mustn't hold up the next Share.
-action share() {
-  restart if running
-
-  (page, _) = window.location.href.cut('#')
-  link = "{page}#{sharing.to_fragment(sharing.notes_of(@entries))}"
-  @uncopied = none
-
-  // Unlike Clipboard.write, this fails in the same way if the clipboard is missing or throws.
-  await navigator.clipboard.write_text(link) catch _ {
-    @uncopied = link
-    toasts.show("Copy the link below.")
-    return
-  }
-
-  toasts.show("Copied a link to your tune.", kind: :success)
-}
-
-// Scrolling to the field would shift the keys, so a toast points to it.
-fn select_in_place(field: HTMLInputElement) {
-  field.focus(prevent_scroll: true)
-  field.select()
-}
-
-view Uncopied(link: Str) {
-  <div class="uncopied">
-    <label>
-      "This browser wouldn't copy the link. Copy it by hand to keep your tune."
-      <input readonly value={link} on.mount={select_in_place(element)}/>
-    </label>
-    <button on.click={@uncopied = none}>"Close"</button>
+// They're in two groups because a narrow sheet has to part them. The second stays on the tally's
+// line, so that the toasts of Share and Clear come up beside those buttons.
+view Tools() {
+  <div class="listening-tools">
+    <button class="small" on.click={player.toggle_ornaments()}>
+      if player.wants_ornaments { "Remove ornaments" } else { "Restore ornaments" }
+    </button>
+    if player.is_own_shown { <PlayBack/> }
+  </div>
+  <div class="transcript-tools">
+    if player.is_own_shown { <ShareAndClear/> } else { <BackToYours/> }
   </div>
 }
 
-fn leave_recital() {
-  recital.stop()
-  recital.hand_back()
+view PlayBack() {
+  <button class="small" disabled={@entries.is_empty()} on.click={recital.play_back()}>
+    "Play back"
+  </button>
+}
+
+view ShareAndClear() {
+  <button class="small" disabled={@entries.is_empty()} on.click={copying.share()}>"Share"</button>
+  <button class="small" disabled={@entries.is_empty()} on.click={keeping.clear()}>"Clear"</button>
+}
+
+view BackToYours() {
+  <button class="small" on.click={recital.leave()}>"Back to yours"</button>
 }
 
 view Paper() {
@@ -142,7 +104,7 @@ view Paper() {
 fn tally() -> Text {
   if @entries.is_empty() { return "Melody in black, grace notes in red" }
   count = @entries.size.with_noun("note", "notes")
-  verb = if recital.latest is none { "pressed" } else { "played" }
+  verb = if player.is_own_shown { "pressed" } else { "played" }
   if not player.wants_ornaments { return "{count}, exactly as {verb}" }
   "{count} {verb}, {player.shown.grace_count().with_noun("grace note", "grace notes")} added"
 }

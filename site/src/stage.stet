@@ -62,7 +62,7 @@ pub view Stage() {
     >
       <svg viewBox="40 0 460 320" preserveAspectRatio="xMidYMax" role="img" aria-label="The piper">
         <piper.Piper pipe={wind.pipe} squeeze={wind.squeeze} note={player.shown.last_note()}/>
-        <flurry.Flurry key={recital.latest is none} entries={player.shown.entries}/>
+        <flurry.Flurry key={player.is_own_shown} entries={player.shown.entries}/>
       </svg>
       <p class="advice {@tip.name}" role="status">{@tip.words}</p>
       <p class="how">"Drag sideways to squeeze the bag"</p>
