@@ -93,30 +93,26 @@ action resume(context: AudioContext) {
   if edit @synthesizer is :loaded(loaded) { loaded.is_paused = is_refused }
 }
 
+live is_trying = @synthesizer is :awaited(_) and run_synthesizer.running
 live is_try_wanted = @synthesizer is :awaited(awaited) and awaited.next_try is not none
 
 fn take_next_try() -> AudioContext? {
   if edit @synthesizer is :awaited(awaited) { awaited.next_try.take() } else { none }
 }
 
-fn mark_overdue() {
-  if edit @synthesizer is :awaited(awaited) { awaited.is_overdue = true }
-}
-
-// Makes one try at a time, until one succeeds and so ends this task. A breath that comes during a
-// try gets its own if that fails, as the connection may be back.
+// Makes one try at a time, until one succeeds. A breath that comes during a try gets its own if
+// that fails, as the connection may be back.
 task keep_trying {
-  run while @synthesizer is :awaited(_)
-
   loop {
     await until @is_try_wanted
     context = take_next_try() else continue
     run_synthesizer(context)
-    await race(() => await sleep(patience), () => { await until not run_synthesizer.running })
-    mark_overdue()
+    await race(() => await sleep(patience), () => { await until not @is_trying })
+    if edit @synthesizer is :awaited(awaited) { awaited.is_overdue = true }
 
     // A slow try may yet succeed, so it only gives way to another.
-    await until not run_synthesizer.running or @is_try_wanted
+    await until not @is_trying or @is_try_wanted
+    if @synthesizer is :loaded(_) { return }
     run_synthesizer.stop()
     discard(context)
   }
