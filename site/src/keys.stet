@@ -29,8 +29,11 @@ pub view Keys() {
   </div>
 }
 
-// A note starts as the key goes down. A click with no pointer behind it comes from the keyboard,
-// but on the number pad only 1 to 9 play, so its Enter mustn't click.
+// A press arrives in just one of three ways:
+// - A pointer plays the note as it goes down, and not at the click that follows.
+// - While a finger that has scrolled is still down, a touch has no pointer, so its start plays.
+// - A click with no pointer behind it comes from the keyboard. On the number pad only 1 to 9 play,
+//   so its Enter mustn't click.
 view Key(note: Note) {
   <button
     class="key plain"

@@ -63,8 +63,7 @@ action keep_the_beat(times: Timetable) {
 task end_with_the_bag {
   run while @is_under_way
 
-  await until wind.pipe.is_alive() or wind.is_at_rest
-  await until not wind.pipe.is_alive()
+  await wind.wait_until_spent()
   abandon()
 }
 

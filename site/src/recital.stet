@@ -62,8 +62,7 @@ action perform(notes: List<TimedNote>, speed: Speed) {
 task end_with_the_bag {
   run while perform.running
 
-  await until wind.pipe.is_alive() or wind.is_at_rest
-  await until not wind.pipe.is_alive()
+  await wind.wait_until_spent()
   interrupt()
 }
 

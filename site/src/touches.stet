@@ -12,6 +12,9 @@ var landings = Map<Int, (F64, F64)>()
 // Whether a second finger has come down since the screen was last clear.
 var is_crowded = false
 
+// The browser cancels the pointers when a finger begins to scroll, and sends no `pointerdown` until
+// the screen is clear. A touch's `pointerdown` comes before its `touchstart`, so if this is still
+// true by then, the touch had none.
 var are_pointers_canceled = false
 
 pub fn listen() {

@@ -26,6 +26,14 @@ pub fn breathe() { @pipe.breathe() }
 
 pub fn let_out() { @pipe.let_out() }
 
+// Waits until the air in the bag, or that of a breath that's been asked for, has all gone.
+pub fn wait_until_spent() {
+  // A breath begins at a later tick, and after any groan, so an empty bag may be about to fill. If
+  // the breath is called off first, as by hiding the tab, the pipe comes to rest instead.
+  await until @pipe.is_alive() or @is_at_rest
+  await until not @pipe.is_alive()
+}
+
 // Moving the arm takes it back from the helper.
 pub fn set_squeeze(percent: Int) {
   choose_arm_help(false)
