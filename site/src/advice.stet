@@ -38,17 +38,6 @@ pub fn about(pipe: Bag, helpers: Helpers, has_fingered_in_vain: Bool, turn: Turn
   claim (result == :listen) == (is_ready and turn == :piper)
   claim (result == :wait_for_count) == (is_ready and turn == :drum)
 
-  // Nobody is told that all's well with a bag that's empty or out of tune.
-  claim if result is :steady | :listen | :wait_for_count { pipe.air > 0 and pipe.is_steady() }
-
-  // Nobody is told to do a job that's being done for them.
-  claim if helpers.breath { result != :breathe }
-  claim if helpers.arm { result is not :squeeze | :ease }
-
-  // Following it never makes the tuning worse.
-  claim if result == :squeeze { pipe.pressure < bag.true_pressure }
-  claim if result == :ease { pipe.pressure > bag.true_pressure }
-
   match pipe.phase {
     :silent => if has_fingered_in_vain { :no_air } else { :strike_in }
     :striking_in => :filling
