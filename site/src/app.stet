@@ -24,7 +24,12 @@ with Speaker = WebAudio {}
 
 // Nothing writes a new note down but a key, or the piper in a recital. Undo and loading write old
 // ones again.
-claim never uses Transcript.write except [player.press, recital.perform, keeping.offer_undo, keeping.load]
+claim never uses Transcript.write except [
+  player.press,
+  recital.perform,
+  keeping.offer_undo,
+  keeping.load,
+]
 
 // Nothing but the keyboard and the nine keys can press a note, and only the sheet's tools can
 // clear.

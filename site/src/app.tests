@@ -1,8 +1,28 @@
-import test_tabs
-import ./helpers { FakeSpeaker, arm, entry, held_key, letters, play, struck_in, tally }
+import test_tabs { css, wait }
+import ./helpers {
+  FakeSpeaker, advice, arm, entry, heard, held_key, held_steady, letters, play, reading, struck_in,
+  tally,
+}
 import ./speaker { Speaker }
 
 with test_tabs, Speaker = FakeSpeaker {}
+
+test "README.md's example goes as it says" {
+  tab = held_steady()
+  expect advice(tab) == "Steady! Now play." and heard() == "E"
+  play(tab, "2266")
+  expect heard() == "E HG LA HG LA HG E HG E" and letters(tab) == "LA LA E E"
+  expect tally(tab) == "4 notes pressed, 4 grace notes added"
+  tab.click(css("#entry-1"))
+  expect tab.texts(css("h3")) == ["Grace note to Low A"]
+  expect tab.texts(css(".steps button")) == ["Low A", "High G", "Low A"]
+  tab.click("Remove ornaments")
+  expect tally(tab) == "4 notes, exactly as pressed" and tab.count(css(".graces")) == 0
+  tab.press("escape")
+  expect reading(tab) == "Groaning"
+  wait(2s)
+  expect reading(tab) == "Silent"
+}
 
 test "the number keys, the home row and the keys on the screen all play" {
   tab = struck_in()

@@ -1,6 +1,7 @@
 // What several files of tests share: a fake speaker, ways to open and play the page, and a reader
 // for each thing that it shows.
 import test_tabs { BrowserTab, css, open_blank_tab, open_tab, wait }
+import ./chanter { Chanter }
 import ./lesson { Lesson }
 import ./missed { Missed }
 import ./notation
@@ -35,6 +36,24 @@ pub FakeSpeaker is Speaker {
 // Each press that has reached the speaker, from the player or the piper.
 pub fn presses_sent() -> List<Press> {
   Speaker.cues.filter_map(cue => if cue is :play(press) { press } else { none })
+}
+
+// Every note that a chanter sounds for the page's cues, from the opening E.
+pub fn heard() -> Text {
+  // A sample lasts a second, so each one moves it on by a note.
+  var pipe = Chanter(1, :e)
+  for cue in Speaker.cues {
+    if cue is :play(press) { pipe.play(press) }
+    if cue is :rest_on(note) { pipe.rest_on(note) }
+  }
+
+  var line = "E"
+  loop {
+    before = pipe.note()
+    pipe.advance(true)
+    if pipe.note() == before { return line }
+    line += " {pipe.note().letter}"
+  }
 }
 
 // Opens the page, and takes the first breath.

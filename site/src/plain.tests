@@ -1,32 +1,10 @@
 // The piper, while the ornaments are removed.
 import test_tabs { becomes_true, css, wait }
-import ./chanter { Chanter }
-import ./helpers {
-  FakeSpeaker, click_key, entry, expect_notes_after, held_steady, letters, play, read_out, reading,
-  shared_link, switch_ornaments, tally,
-}
+import ./helpers { FakeSpeaker, click_key, entry, expect_notes_after, heard, held_steady, letters, play, read_out, reading, shared_link, switch_ornaments, tally }
 import ./notes { Press }
 import ./speaker { Speaker }
 
 with test_tabs, Speaker = FakeSpeaker {}
-
-// Every note that a chanter sounds for the page's cues, from the opening E.
-fn heard() -> Text {
-  // A sample lasts a second, so each one moves it on by a note.
-  var pipe = Chanter(1, :e)
-  for cue in Speaker.cues {
-    if cue is :play(press) { pipe.play(press) }
-    if cue is :rest_on(note) { pipe.rest_on(note) }
-  }
-
-  var line = "E"
-  loop {
-    before = pipe.note()
-    pipe.advance(true)
-    if pipe.note() == before { return line }
-    line += " {pipe.note().letter}"
-  }
-}
 
 test "Play back is plain and then dressed, and leaves the player's tune and link alone" {
   set_time_limit(120s)
