@@ -14,10 +14,15 @@ import ./tunes { Part }
 
 with Speaker = FakeSpeaker {}
 
-pub data FakeSpeaker { wakes: Int = 0, missed: Missed = Missed {}, cues: List<Cue> = [], taps: List<Int> = [] }
+pub data FakeSpeaker {
+  wakes: Int = 0,
+  missed: Missed = Missed {},
+  cues: List<Cue> = [],
+  taps: List<Int> = [],
+}
 
-// `cues` are those that reach the synthesizer. This one's is ready as soon as it's woken, and like
-// the real one's, is first told what it has missed.
+// `cues` are those that reach the synthesizer, which here loads as soon as it's woken. As in the
+// real speaker, the first of them tell it what it has missed.
 pub FakeSpeaker is Speaker {
   fn wake(edit self) {
     if @wakes == 0 { @cues = @missed.cues() }

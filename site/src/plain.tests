@@ -1,6 +1,9 @@
 // The piper, while the ornaments are removed.
 import test_tabs { becomes_true, css, wait }
-import ./helpers { FakeSpeaker, click_key, entry, expect_notes_after, heard, held_steady, letters, play, read_out, reading, shared_link, switch_ornaments, tally }
+import ./helpers {
+  FakeSpeaker, click_key, entry, expect_notes_after, heard, held_steady, letters, play, read_out,
+  reading, shared_link, switch_ornaments, tally,
+}
 import ./notes { Press }
 import ./speaker { Speaker }
 

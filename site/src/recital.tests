@@ -1,4 +1,4 @@
-import test_tabs { BrowserTab, becomes_true, css, open_tab, wait }
+import test_tabs { BrowserTab, becomes_true, open_tab, wait }
 import ./helpers {
   FakeSpeaker, advice, entry, heading, held_key, helpers_on, letters, note_count, play,
   presses_sent, reading, shared_link, struck_in, tally,
@@ -78,7 +78,7 @@ test "a second tune replaces the first, and the player's helpers come back after
   expect letters(tab) == "LA LA E"
   tab.click("Back to yours")
   expect letters(tab) == "" and reading(tab) == "Groaning"
-  expect tab.texts(css(".helpers [aria-pressed=true]")) == ["Auto breath"]
+  expect helpers_on(tab) == ["Auto breath"]
 }
 
 test "a tune that's chosen during a groan waits for it" {

@@ -74,6 +74,6 @@ pub view Stage() {
 
 table warning(trouble: Trouble) -> Str {
   :unavailable => "This browser won't make the sound here. It needs Web Audio, and an https address."
-  :not_loaded => "The sound didn't load. Check your connection, and take a breath to try again."
-  :paused => "The browser has paused the sound. Take a breath to try again."
+  :not_loaded  => "The sound didn't load. Check your connection, and take a breath to try again."
+  :paused      => "The browser has paused the sound. Take a breath to try again."
 }

@@ -26,7 +26,9 @@ view Row(tune: Tune) {
     >
       <Icon name={if @is_playing { icons.square } else { icons.play }}/>
     </button>
-    <button class="small" aria-label="Learn {tune.title}" on.click={learning.begin(tune)}>"Learn"</button>
+    <button class="small" aria-label="Learn {tune.title}" on.click={learning.begin(tune)}>
+      "Learn"
+    </button>
   </li>
 }
 
